@@ -1,0 +1,19 @@
+# Notes
+
+## Open questions
+SPEC.md is a short brief, so these are decisions that its owner may want to change.
+- **How small is "a small power"?** 0 to 16, which 1,024 bits hold at any limit. Power 0 counts.
+- **How far does "trillions" go?** A limit or a modulus may be up to 10^18, so that the indexes and
+  quotients fit in one machine word. Memory and patience run out before that.
+- **Who sets the memory allowance?** The user does, with `--memory`. It's 1 GiB otherwise, whatever
+  the machine has, so that a request is accepted or refused alike everywhere.
+
+## Rules that must always hold
+1. The total that I get is exact: each prime up to and including my limit, in my class, counts once,
+   and nothing else does.
+2. No total overflows, however large my limit and my power are.
+3. The totals of all the remainder classes add up to the unrestricted total.
+4. A division by a reciprocal gives just what a real division would.
+5. A run never takes more memory than I allowed, and what it takes grows with the limit's square root.
+6. If my request doesn't fit, I'm told how much it needs before any work is done, and allowing that
+   much is enough.
