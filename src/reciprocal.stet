@@ -1,0 +1,75 @@
+// Division by a number that's used many times, done by multiplying with its reciprocal.
+
+pub type Divisor = u64 where 2 <= it <= 1 << 62
+type Shift = Int where 0 <= it < 62
+
+// `multiplier` is 2^(64 + shift) / divisor, rounded up by too little to change any quotient.
+pub type Divider { pub readonly divisor: Divisor, multiplier: u64, shift: Shift }
+  claim 0 < @multiplier * @divisor - (1 << 64) * (1 << @shift) <= 2 * (1 << @shift)
+
+pub fn Divider.new(divisor: Divisor) -> Divider {
+  claim result.divisor == divisor
+
+  shift = (divisor - 1).bit_width() - 1
+  (rounded_down, _) = (u64(1) << shift).div_wide(0, divisor)
+  Divider { divisor, multiplier: rounded_down + 1, shift }
+}
+
+pub inline fn Divider.divide(self, dividend: u64) -> u64 {
+  require dividend < 1 << 63
+  claim result == dividend / @divisor
+
+  proof rounding_is_harmless(dividend, @divisor, @multiplier, 1 << @shift)
+  dividend.mul_high(@multiplier) >> @shift
+}
+
+proof fn rounding_is_harmless(dividend: Int, divisor: Int, multiplier: Int, scale: Int) {
+  require 0 <= dividend < 1 << 63, divisor > 0, scale > 0
+  require 0 < multiplier * divisor - (1 << 64) * scale <= 2 * scale
+  claim dividend * multiplier / (1 << 64) / scale == dividend / divisor
+
+  quotient = dividend / divisor
+  unit = (1 << 64) * scale
+  excess = multiplier * divisor - unit
+  prove 0 <= dividend * excess < unit
+  prove dividend * multiplier * divisor == dividend * unit + dividend * excess
+  prove quotient * unit * divisor <= dividend * unit
+  prove (dividend + 1) * unit <= (quotient + 1) * unit * divisor
+  prove quotient * unit <= dividend * multiplier < (quotient + 1) * unit
+  prove quotient * scale <= dividend * multiplier / (1 << 64) < (quotient + 1) * scale
+}
+
+// Multiplies by `factor` and takes the remainder, with no division (Shoup's method).
+pub type Multiplier {
+  pub readonly factor: u64,
+  pub readonly modulus: Divisor,
+  ratio: u64,  // 2^64 * factor / modulus
+}
+
+pub fn Multiplier.new(factor: u64, modulus: Divisor) -> Multiplier {
+  require factor < modulus
+
+  Multiplier { factor, modulus, ratio: factor.div_wide(0, modulus).0 }
+}
+
+pub inline fn Multiplier.times(self, value: u64) -> u64 {
+  // The estimated quotient is at most 1 too low, so the difference is right though its parts wrap.
+  rest = value *% @factor -% value.mul_high(@ratio) *% @modulus
+  min(rest, rest -% @modulus)
+}
+
+// Returns the number below the modulus whose product with `value` leaves 1.
+pub fn inverse(value: u64, modulus: Divisor) -> u64 {
+  require value.gcd(modulus) == 1
+
+  // Euclid's algorithm. Each remainder is `value` times its coefficient, modulo the modulus.
+  var previous: u64 = modulus, remainder = value % modulus
+  var previous_coefficient = 0, coefficient = 1
+  while remainder != 1 {
+    steps = Int(previous / remainder)
+    (previous, remainder) = (remainder, previous % remainder)
+    (previous_coefficient, coefficient) = (coefficient, previous_coefficient - steps * coefficient)
+  }
+
+  u64(coefficient.floor_mod(Int(modulus)))
+}
