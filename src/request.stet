@@ -1,0 +1,27 @@
+// What a user asks for: the total of p^power over the primes p up to a limit, in one class.
+import ./width { Limit, Power, max_limit }
+
+pub type Modulus = Int where 1 <= it <= max_limit
+
+// The numbers that leave `remainder` when they're divided by `modulus`.
+pub data Class { remainder: Int, modulus: Modulus } where 0 <= remainder < modulus
+
+pub const unrestricted = Class { remainder: 0, modulus: 1 }
+
+pub data Request { limit: Limit, power: Power, class: Class }
+
+pub fn Class.has(self, number: Int) -> Bool { number % @modulus == @remainder }
+
+// The factor that all of the class's members share. If it isn't 1, no other member can be prime.
+pub fn Class.common_factor(self) -> Int { @remainder.gcd(@modulus) }
+
+// The sieve only looks at odd numbers. A class's odd members are a class of this even modulus.
+pub fn Class.even_modulus(self) -> u64 {
+  u64(if @modulus % 2 == 0 { @modulus } else { 2 * @modulus })
+}
+
+pub fn Class.odd_remainder(self) -> u64 {
+  require @common_factor() == 1
+
+  u64(if @remainder % 2 == 1 { @remainder } else { @remainder + @modulus })
+}

@@ -1,0 +1,48 @@
+// Answers a request: deals with the primes that the sieve leaves out, and runs it at the right
+// width.
+import big
+import ./request { Request }
+import ./sieve
+import ./width { Width }
+
+pub fn prime_total(request: Request) -> big.Nat {
+  factor = request.class.common_factor()
+  if factor > 1 or request.limit < 2 { return contribution(request, factor) }
+  contribution(request, 2).add(odd_prime_total(request))
+}
+
+// What one number adds to the total.
+fn contribution(request: Request, number: Int) -> big.Nat {
+  counts = number <= request.limit and request.class.has(number) and is_prime(number)
+  if counts { big.Nat.from_u64(u64(number)).pow(request.power) } else { big.Nat.zero() }
+}
+
+fn is_prime(number: Int) -> Bool {
+  require number >= 0
+
+  for factor in 2..=number.isqrt() {
+    if number % factor == 0 { return false }
+  }
+
+  number >= 2
+}
+
+fn odd_prime_total(request: Request) -> big.Nat {
+  chosen = width.choose(request.limit, request.power)
+  match chosen {
+    :bits64 => sieve_at<1, 1>(request, chosen)
+    :bits128 => sieve_at<2, 1>(request, chosen)
+    :bits192 => sieve_at<3, 2>(request, chosen)
+    :bits256 => sieve_at<4, 2>(request, chosen)
+    :bits384 => sieve_at<6, 3>(request, chosen)
+    :bits512 => sieve_at<8, 4>(request, chosen)
+    :bits768 => sieve_at<12, 6>(request, chosen)
+    :bits1024 => sieve_at<16, 8>(request, chosen)
+  }
+}
+
+fn sieve_at<n, h>(request: Request, chosen: Width) -> big.Nat {
+  proved require n == chosen.words and h == chosen.half_words
+
+  sieve.odd_prime_total<n, h>(request).to_nat()
+}
