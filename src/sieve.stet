@@ -88,7 +88,23 @@ fn Sieve.remove_multiples<n, h>(edit self, layer: Layer) {
 
   // Where quotient / prime is small, its total is in the small table.
   @rows[layer.end..].parallel_chunks(chunk_rows, (_, edit rows) => {
-    subtract_small_totals(edit rows, @small, @root, by_prime, weight)
+    if @modulus.divisor == 2 {
+      subtract_small_totals(
+        edit rows,
+        @root,
+        by_prime.quotient,
+        weight,
+        (value, _) => @small.all_up_to(value),
+      )
+    } else {
+      subtract_small_totals(
+        edit rows,
+        @root,
+        by_prime.quotient,
+        weight,
+        (value, remainder) => @small.up_to(value, by_prime.remainder.times(remainder)),
+      )
+    }
   })
 
   // Where it's large, its total is in the row of divisor * prime, which is in this layer.
@@ -102,18 +118,17 @@ fn Sieve.remove_multiples<n, h>(edit self, layer: Layer) {
   @small.remove(@divisors.numbers[layer.start..layer.end])
 }
 
-fn subtract_small_totals<n, h>(
+inline fn subtract_small_totals<n, h>(
   edit rows: [Row<n>],
-  small: SmallTotals<h>,
   root: u64,
-  by_prime: RowDivider,
+  by_prime: Divider,
   weight: Wide<h>,
+  look_up: fn(u64, u64) -> Wide<h>,
 ) {
   for edit row in rows {
-    quotient = by_prime.quotient.divide(row.quotient)
+    quotient = by_prime.divide(row.quotient)
     if quotient > root { continue }
-    cofactors = small.up_to(quotient, by_prime.remainder.times(row.remainder))
-    row.total = row.total.minus(wide.product<n, h, h>(weight, cofactors))
+    row.total = row.total.minus(wide.product<n, h, h>(weight, look_up(quotient, row.remainder)))
   }
 }
 

@@ -18,3 +18,19 @@ test "each total is that of the numbers still in" (largest: Largest, power: Smal
     }
   }
 }
+
+test "a table of several chunks" {
+  modulus: u64 = each(2, 6)
+  largest: u32 = 120_001
+  var totals = of_odd_numbers<1>(largest, Divider(modulus), 1)
+  odd_numbers = List.filled_by((Int(largest) + 1) / 2, half => u32(2 * half + 1))
+  totals.remove(odd_numbers.filter(n => n % 5 == 0))
+
+  var expected = List.filled(Int(modulus), u64(0))
+  for number in odd_numbers {
+    remainder = number % modulus
+    if number % 5 != 0 { expected[Int(remainder)] += number }
+    expect totals.up_to(number, remainder) == wide.of<1>(expected[Int(remainder)])
+    if modulus == 2 { expect totals.all_up_to(number) == wide.of<1>(expected[1]) }
+  }
+}
