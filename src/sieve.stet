@@ -1,15 +1,15 @@
 // Totals the odd primes of one class without listing them.
 //
-// Call a number a survivor if no prime removed so far divides it, and let S(v, c) be the total of
-// the powers of the survivors up to v in class c. Removing the prime p takes away p times each
-// survivor:
+// Call a number a survivor if it isn't a proper multiple of a prime that's been dealt with, and let
+// S(v, c) be the total of the powers of the odd survivors up to v in class c. Dealing with the
+// prime p takes away p times each survivor from p up:
 //
-//     S(v, c) -= p^power * S(v / p, c / p)
+//     S(v, c) -= p^power * (S(v / p, c / p) - S(p - 1, c / p))
 //
 // From v = limit, that only ever reaches the quotients limit / d, and each only in the one class
-// remainder / d. So a large quotient needs one total, whatever the modulus is. Once the primes up
-// to the limit's fourth root are gone, a survivor has at most three prime factors, and the
-// composites can be totalled directly.
+// remainder / d. So a large quotient needs one total, whatever the modulus is. After the primes up
+// to the limit's fourth root, a survivor has at most three prime factors, and the composites can be
+// totalled directly.
 import parallel
 import ./layers { Layer, Layers }
 import ./reciprocal { Divider, Multiplier }
@@ -19,8 +19,7 @@ import ./small_totals { SmallTotals }
 import ./wide { Wide }
 import ./width { Power }
 
-// How many rows a core takes at a time, and how many parts a sum is split into.
-const chunk_rows = 4096
+const tile_rows = 512  // few enough to stay in the cache
 const sum_parts = 256
 
 // For a divisor d: limit / d, the class remainder / d, and S of those.
@@ -32,7 +31,8 @@ type Sieve<n, h> {
   power: Power,
   modulus: Divider,
   divisors: Layers,
-  rows: List<Row<n>>,  // one for each divisor, in the same order
+  rows: List<Row<n>>,      // one for each divisor, in the same order
+  tile_bounds: List<Int>,  // cuts the rows into runs whose quotients descend
   small: SmallTotals<h>,
 }
 
@@ -46,19 +46,27 @@ fn RowDivider.new(divisor: u64, modulus: u64) -> RowDivider {
   }
 }
 
+// What it takes to remove one prime's multiples from a row.
+data Step<h> { prime: u64, weight: Wide<h>, by_prime: RowDivider }
+
 pub fn odd_prime_total<n, h>(request: Request) -> Wide<n> {
   require request.limit >= 1, request.class.common_factor() == 1
 
   var sieve = start<n, h>(request)
-  var total = wide.of<n>(0)
-  for layer in copy sieve.divisors.layers {
-    sieve.remove_multiples(layer)
-    if request.class.has(Int(layer.prime)) {
-      total = total.plus(wide.power<n>(layer.prime, request.power))
-    }
+  layers = copy sieve.divisors.layers
+  steps = layers.map(layer => Step {
+    prime: layer.prime,
+    weight: wide.power<h>(layer.prime, request.power),
+    by_prime: RowDivider(layer.prime, sieve.modulus.divisor),
+  })
+
+  for i, layer in layers {
+    sieve.catch_up(layer.start, layer.end, steps[..i])
+    sieve.remove_multiples(layer, steps[i])
   }
 
-  total.plus(sieve.surviving_prime_total())
+  sieve.catch_up(sieve.divisors.place_of(1), sieve.rows.size, steps)
+  sieve.surviving_prime_total()
 }
 
 // Every odd number is a survivor at first.
@@ -78,58 +86,110 @@ fn start<n, h>(request: Request) -> Sieve<n, h> {
   })
 
   small = small_totals.of_odd_numbers<h>(root, modulus, request.power)
-  Sieve { root, power: request.power, modulus, divisors, rows, small }
+  Sieve {
+    root,
+    power: request.power,
+    modulus,
+    divisors,
+    rows,
+    tile_bounds: tile_bounds(divisors),
+    small,
+  }
 }
 
-// Removes a prime and its multiples. The rows of its layer are read for the last time.
-fn Sieve.remove_multiples<n, h>(edit self, layer: Layer) {
-  weight = wide.power<h>(layer.prime, @power)
-  by_prime = RowDivider(layer.prime, @modulus.divisor)
-
-  // Where quotient / prime is small, its total is in the small table.
-  @rows[layer.end..].parallel_chunks(chunk_rows, (_, edit rows) => {
-    if @modulus.divisor == 2 {
-      subtract_small_totals(
-        edit rows,
-        @root,
-        by_prime.quotient,
-        weight,
-        (value, _) => @small.all_up_to(value),
-      )
-    } else {
-      subtract_small_totals(
-        edit rows,
-        @root,
-        by_prime.quotient,
-        weight,
-        (value, remainder) => @small.up_to(value, by_prime.remainder.times(remainder)),
-      )
+fn tile_bounds(divisors: Layers) -> List<Int> {
+  var bounds: List<Int> = [0], last = 0
+  for end in divisors.layers.map(layer => layer.end) + [divisors.numbers.size] {
+    while last < end {
+      last = min(last + tile_rows, end)
+      bounds.push(last)
     }
-  })
+  }
+
+  bounds
+}
+
+// The bounds of the tiles that make up the rows from `first` to `end`.
+fn bounds_between(bounds: [Int], first: Size, end: Size) -> [Int] {
+  bounds[
+    bounds.partition_point(bound => bound < first)..bounds.partition_point(bound => bound <= end)
+  ]
+}
+
+// Removes a prime's proper multiples. The rows of its layer are read for the last time.
+fn Sieve.remove_multiples<n, h>(edit self, layer: Layer, step: Step<h>) {
+  // Where quotient / prime is small, its total is in the small table.
+  parallel.parts(
+    edit @rows,
+    bounds_between(@tile_bounds, layer.end, @rows.size),
+    (_, edit tile) => {
+      if not can_wait(tile, step.prime) { apply(step, edit tile, @small, @root) }
+    },
+  )
 
   // Where it's large, its total is in the row of divisor * prime, which is in this layer.
   for at in layer.start..layer.end {
-    if @rows[at].quotient <= @root { continue }
-    target = @divisors.place_of(by_prime.quotient.divide(@divisors.numbers[at]))
+    source = @rows[at]
+    if source.quotient <= @root { continue }
+    target = @divisors.place_of(step.by_prime.quotient.divide(@divisors.numbers[at]))
     if target < layer.end { continue }  // That row is in this layer too, so it's finished with.
-    @rows[target].total = @rows[target].total.minus(wide.product<n, h, n>(weight, @rows[at].total))
+    @rows[target].total =
+      @rows[target].total.minus(@multiples_total(step.prime, step.weight, source))
   }
 
-  @small.remove(@divisors.numbers[layer.start..layer.end])
+  @small.remove(@divisors.numbers[layer.start + 1..layer.end])
 }
 
-inline fn subtract_small_totals<n, h>(
-  edit rows: [Row<n>],
-  root: u64,
-  by_prime: Divider,
-  weight: Wide<h>,
-  look_up: fn(u64, u64) -> Wide<h>,
-) {
-  for edit row in rows {
-    quotient = by_prime.divide(row.quotient)
-    if quotient > root { continue }
-    row.total = row.total.minus(wide.product<n, h, h>(weight, look_up(quotient, row.remainder)))
+// The small totals below a prime's square never change again, so a tile that only reads those can
+// put that prime off. Most tiles put off most primes, and then take them all in one visit to
+// memory.
+fn can_wait<n>(tile: [Row<n>], prime: u64) -> Bool { tile[0].quotient < prime * prime * prime }
+
+// Applies the steps that these rows have put off.
+fn Sieve.catch_up<n, h>(edit self, first: Size, end: Size, steps: [Step<h>]) {
+  parallel.parts(edit @rows, bounds_between(@tile_bounds, first, end), (_, edit tile) => {
+    for step in steps {
+      if can_wait(tile, step.prime) { apply(step, edit tile, @small, @root) }
+    }
+  })
+}
+
+fn apply<n, h>(step: Step<h>, edit tile: [Row<n>], small: SmallTotals<h>, root: u64) {
+  if small.has_one_class() {
+    below_prime = small.all_up_to(step.prime - 1)
+    subtract_multiples(
+      step,
+      edit tile,
+      root,
+      (quotient, _) => small.all_up_to(quotient).minus(below_prime),
+    )
+  } else {
+    subtract_multiples(step, edit tile, root, (quotient, row_remainder) => {
+      remainder = step.by_prime.remainder.times(row_remainder)
+      small.up_to(quotient, remainder).minus(small.up_to(step.prime - 1, remainder))
+    })
   }
+}
+
+// The hot loop. `cofactors` is given quotient / prime and the row's own remainder.
+inline fn subtract_multiples<n, h>(
+  step: Step<h>,
+  edit tile: [Row<n>],
+  root: u64,
+  cofactors: fn(u64, u64) -> Wide<h>,
+) {
+  for edit row in tile {
+    quotient = step.by_prime.quotient.divide(row.quotient)
+    if quotient > root { continue }
+    row.total =
+      row.total.minus(wide.product<n, h, h>(step.weight, cofactors(quotient, row.remainder)))
+  }
+}
+
+// The total of prime * x, for the row's survivors x from the prime up.
+fn Sieve.multiples_total<n, h>(self, prime: u64, weight: Wide<h>, row: Row<n>) -> Wide<n> {
+  all = wide.product<n, h, n>(weight, row.total)
+  all.minus(wide.product<n, h, h>(weight, @small.up_to(prime - 1, row.remainder)))
 }
 
 // The last step. The survivors are now 1, primes, and products of two or three primes, and the rows
@@ -140,7 +200,12 @@ fn Sieve.surviving_prime_total<n, h>(self) -> Wide<n> {
   primes = @divisors.numbers[place_of_one + 1..]
   rows = @rows[place_of_one + 1..]
 
-  composites = parallel_sum<n>(primes.size, i => @multiples_total(primes[i], rows[i]))
+  // This takes a product of two primes once, but one of three once for each distinct factor.
+  composites = parallel_sum<n>(
+    primes.size,
+    i => @multiples_total(primes[i], wide.power<h>(primes[i], @power), rows[i]),
+  )
+
   up_to_cube_root =
     primes.partition_point(prime => { u64(prime) * prime <= survivors.quotient / prime })
 
@@ -149,15 +214,7 @@ fn Sieve.surviving_prime_total<n, h>(self) -> Wide<n> {
   survivors.total.plus(repeats).minus(composites).minus(one)
 }
 
-// The total of prime * x, for the survivors x from the prime up. Over all the primes, that takes a
-// product of two once, but a product of three once for each of its distinct factors.
-fn Sieve.multiples_total<n, h>(self, prime: u64, row: Row<n>) -> Wide<n> {
-  weight = wide.power<h>(prime, @power)
-  all = wide.product<n, h, n>(weight, row.total)
-  all.minus(wide.product<n, h, h>(weight, @small.up_to(prime - 1, row.remainder)))
-}
-
-// What `multiples_total` takes too often, of the products least * middle * x whose least factor is
+// What's taken too often, of the products least * middle * x whose least factor is
 // the first of these primes.
 fn Sieve.repeats_total<n, h>(self, primes: [u32], rows: [Row<n>]) -> Wide<n> {
   least = primes[0]

@@ -102,7 +102,9 @@ pub inline fn SmallTotals.up_to<n>(self, value: u64, remainder: u64) -> Wide<n> 
   @before_block[row / block_rows * @columns + column].plus(@within_block[row * @columns + column])
 }
 
-// The same as `up_to(value, 1)` where the modulus is 2, with none of the work for classes.
+pub fn SmallTotals.has_one_class<n>(self) -> Bool { @modulus.divisor == 2 }
+
+// The same as `up_to(value, 1)` where there's one class, with none of the work for classes.
 pub inline fn SmallTotals.all_up_to<n>(self, value: u64) -> Wide<n> {
   row = Int((value - 1) / 2)
   @before_block[row / block_rows].plus(@within_block[row])

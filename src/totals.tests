@@ -101,3 +101,50 @@ test "published values at a billion" {
   expect "{total(1_000_000_000, 1, 0, 1)}" == "24739512092254535"
   expect "{total(1_000_000_000, 0, 1, 4)}" == "25423491"
 }
+
+// The textbook method, for limits that are too large to list: a total for every quotient in every
+// class, each updated by every prime up to the square root.
+fn textbook_totals(limit: Int, modulus: Int) -> List<Int> {
+  root = limit.isqrt()
+  var quotients = List.filled_by(root, i => limit / (i + 1))
+  for value in reverse 1..limit / root { quotients.push(value) }
+
+  var sums = Map<Int, List<Int>>()
+  for value in quotients {
+    sums[value] = List.filled_by(modulus, remainder => {
+      first = 2 + (remainder - 2).floor_mod(modulus)
+      terms = (value - first).floor_div(modulus) + 1
+      terms * first + modulus * (terms * (terms - 1) / 2)
+    })
+  }
+
+  for prime in primes_up_to(root) {
+    below = copy sums.get(prime - 1) else panic("every small value is a quotient")
+    for value in quotients {
+      if value < prime * prime { break }
+      cofactors = copy sums.get(value / prime) else panic("a quotient's quotient is one too")
+      edit row = sums.get(value) else panic("it's a quotient")
+      for c in 0..modulus {
+        row[c * prime % modulus] -= prime * (cofactors[c] - below[c])
+      }
+    }
+  }
+
+  sums.get(limit) else panic("the limit is a quotient")
+}
+
+test "it matches the textbook method where layers have several tiles" {
+  set_time_limit(120s)
+  (limit, modulus) = each((123_456_789, 1), (101 * 101 * 101 * 101, 5), (199_999_991, 12))
+  for remainder, expected in textbook_totals(limit, modulus) {
+    expect total(limit, 1, remainder, modulus) == big.Nat.from_u64(u64(expected))
+  }
+}
+
+test "the widest totals, which only huge limits choose" {
+  asked = Request { limit: 100_000, power: max_power, class: Class { remainder: 1, modulus: 3 } }
+  expected = plain_total(primes_up_to(100_000), max_power, 1, 3)
+  expect sieve_at<8, 4>(asked, :bits512) == expected
+  expect sieve_at<12, 6>(asked, :bits768) == expected
+  expect sieve_at<16, 8>(asked, :bits1024) == expected
+}
