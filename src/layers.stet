@@ -23,8 +23,11 @@ pub fn Layers.new(largest: u32, modulus: u64) -> Layers {
 
   odd_count = (Int(largest) + 1) / 2
   var sorted = Layers { layers: [], numbers: [], places: List.filled(odd_count, unplaced) }
-  sorted.numbers.reserve(odd_count)
-  sorted.leave_out_factors(modulus)
+  factors = odd_prime_factors(modulus, largest)
+  sorted.numbers.reserve(coprime_count(largest, factors))
+  for factor in factors {
+    for half in factor / 2..odd_count by factor { sorted.places[half] = left_out }
+  }
 
   for prime in 3..=Int(largest).isqrt() by 2 {
     if sorted.places[prime / 2] != unplaced { continue }
@@ -37,14 +40,31 @@ pub fn Layers.new(largest: u32, modulus: u64) -> Layers {
   sorted
 }
 
-fn Layers.leave_out_factors(edit self, modulus: u64) {
-  var rest = modulus >> modulus.trailing_zeros()
-  for factor in 3..2 * @places.size by 2 {
-    if rest == 1 { return }
-    if rest % u64(factor) != 0 { continue }
-    while rest % u64(factor) == 0 { rest /= u64(factor) }
-    for half in factor / 2..@places.size by factor { @places[half] = left_out }
+// How many numbers `Layers.new` would hold, found without listing them.
+pub fn count(largest: u32, modulus: u64) -> Size {
+  coprime_count(largest, odd_prime_factors(modulus, largest))
+}
+
+// The bytes that `numbers` and `places` would take.
+pub fn bytes_needed(largest: u32, count: Size) -> Int { 4 * count + 4 * ((Int(largest) + 1) / 2) }
+
+// Leaves out those above `largest`.
+fn odd_prime_factors(modulus: u64, largest: u32) -> List<Int> {
+  var factors = List<Int>(), rest = Int(modulus >> modulus.trailing_zeros())
+  for factor in 3..=Int(largest) by 2 {
+    if factor * factor > rest { break }
+    if rest % factor == 0 { factors.push(factor) }
+    while rest % factor == 0 { rest /= factor }
   }
+
+  if 1 < rest <= largest { factors.push(rest) }
+  factors
+}
+
+// How many odd numbers up to `largest` none of these odd primes divides.
+fn coprime_count(largest: Int, primes: [Int]) -> Size {
+  [prime, ..] = primes else return (largest + 1) / 2
+  coprime_count(largest, primes[1..]) - coprime_count(largest / prime, primes[1..])
 }
 
 fn Layers.place_multiples(edit self, factor: Int) {

@@ -20,6 +20,7 @@ test "each number that's coprime to the modulus is in its layer" (largest: Large
   sorted = Layers(largest, modulus)
   coprime = List.filled_by(largest, i => u32(i + 1)).filter(n => u64(n).gcd(modulus) == 1)
   expect sorted.numbers.sorted() == coprime
+  expect count(largest, modulus) == coprime.size
   for place, number in sorted.numbers {
     expect sorted.place_of(number) == place
     factor = least_factor(number)

@@ -1,6 +1,9 @@
-// prime-totals LIMIT [--power K] [--remainder R --modulus M]
+// prime-totals LIMIT [--power K] [--remainder R --modulus M] [--memory SIZE]
 import cli
+import io
+import settings
 import system
+import ./memory
 import ./notation
 import ./request { Class, Modulus, Request }
 import ./totals
@@ -12,9 +15,10 @@ const name = "prime-totals"
 // Write a large number as 1000000, 1_000_000, 1e6 or 10^6.
 data Options {
   limit: Text,
-  power: Power = 0,  // add up the primes' Kth powers, so 0 counts them
-  modulus: Text?,    // the modulus of the class
-  remainder: Text?,  // only take the primes that leave R when divided by M
+  power: Power = 0,     // add up the primes' Kth powers, so 0 counts them
+  modulus: Text?,       // the modulus of the class
+  remainder: Text?,     // only take the primes that leave R when divided by M
+  memory: Text = "1G",  // the most memory to use, such as 512M or 8G
 }
 
 Options is cli.Cli {
@@ -42,15 +46,25 @@ fn read_class(options: Options) -> Class {
 }
 
 fn run(options: Options) {
+  // No table is made for a request that wasn't found to fit.
+  claim before totals.prime_total(started) { memory.admit(request: started) returned _ }
+
   limit: Limit = number_between("LIMIT", options.limit, 0, width.max_limit)
-  total = totals.prime_total(Request { limit, power: options.power, class: read_class(options) })
-  Console.print("{total}")
+  asked = Request { limit, power: options.power, class: read_class(options) }
+  allowance = settings.SizeBase.binary.parse_size(options.memory)
+    else fail Invalid { message: "--memory has to be a size, such as 512M or 8G" }
+  memory.admit(asked, allowance)
+  Console.print("{totals.prime_total(asked)}")
 }
 
 fn main() -> u8 {
   options = cli.read<Options>(name) catch e { return cli.report(e) }
   run(options) catch e {
-    return cli.report(cli.invalid(name, system.unquoted_line(e.message)))
+    return match e {
+      Invalid(invalid) => cli.report(cli.invalid(name, system.unquoted_line(invalid.message)))
+      memory.Refusal(refusal) =>
+        io.report(1, "prime-totals: {system.unquoted_line(refusal.message())}")
+    }
   }
 
   0

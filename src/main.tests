@@ -36,3 +36,15 @@ test "a mistake in the command line exits with 2" with scenarios {
     expect_invalid("100 -r 4 -m 4", "--remainder has to be a whole number from 0 to 3")
   })
 }
+
+test "a request that won't fit is refused with an amount that's enough" with scenarios {
+  with_tool(() => {
+    refusal = "prime-totals: this needs 17 MiB of memory, but the allowance is 16 MiB. "
+      + "To run it, add --memory 17M\n"
+    expect run_command("1e6 --memory 16M") == CommandResult { exit_code: 1, stderr: refusal }
+    expect_output("1e6 --memory 17M", "78498\n")
+    expect run_command("1e6 --memory 100").stderr.contains("the allowance is 100 bytes")
+    expect run_command("1e18").stderr.contains("the allowance is 1024 MiB")
+    expect_invalid("1e6 --memory lots", "--memory has to be a size")
+  })
+}

@@ -17,7 +17,7 @@ import ./request { Request }
 import ./series
 import ./small_totals { SmallTotals }
 import ./wide { Wide }
-import ./width { Power }
+import ./width { Power, Width }
 
 const tile_rows = 512  // few enough to stay in the cache
 const sum_parts = 256
@@ -53,14 +53,14 @@ pub fn odd_prime_total<n, h>(request: Request) -> Wide<n> {
   require request.limit >= 1, request.class.common_factor() == 1
 
   var sieve = start<n, h>(request)
-  layers = copy sieve.divisors.layers
-  steps = layers.map(layer => Step {
+  all_layers = copy sieve.divisors.layers
+  steps = all_layers.map(layer => Step {
     prime: layer.prime,
     weight: wide.power<h>(layer.prime, request.power),
     by_prime: RowDivider(layer.prime, sieve.modulus.divisor),
   })
 
-  for i, layer in layers {
+  for i, layer in all_layers {
     sieve.catch_up(layer.start, layer.end, steps[..i])
     sieve.remove_multiples(layer, steps[i])
   }
@@ -86,18 +86,26 @@ fn start<n, h>(request: Request) -> Sieve<n, h> {
   })
 
   small = small_totals.of_odd_numbers<h>(root, modulus, request.power)
-  Sieve {
-    root,
-    power: request.power,
-    modulus,
-    divisors,
-    rows,
-    tile_bounds: tile_bounds(divisors),
-    small,
-  }
+  tile_bounds = cut_into_tiles(divisors)
+  Sieve { root, power: request.power, modulus, divisors, rows, tile_bounds, small }
 }
 
-fn tile_bounds(divisors: Layers) -> List<Int> {
+// The size of the tables that `start` would make.
+pub fn bytes_needed(request: Request, chosen: Width) -> Int {
+  root = u32(request.limit.isqrt())
+  modulus = request.class.even_modulus()
+  row_count = layers.count(root, modulus)
+  row_bytes = 8 * (2 + chosen.words)
+
+  // The list of bounds grows by doubling, and its old copies may not be reused.
+  tile_bytes = 4 * 8 * (row_count / tile_rows)
+  row_count * row_bytes
+    + tile_bytes
+    + layers.bytes_needed(root, row_count)
+    + small_totals.bytes_needed(root, modulus, chosen.half_words)
+}
+
+fn cut_into_tiles(divisors: Layers) -> List<Int> {
   var bounds: List<Int> = [0], last = 0
   for end in divisors.layers.map(layer => layer.end) + [divisors.numbers.size] {
     while last < end {
@@ -111,21 +119,17 @@ fn tile_bounds(divisors: Layers) -> List<Int> {
 
 // The bounds of the tiles that make up the rows from `first` to `end`.
 fn bounds_between(bounds: [Int], first: Size, end: Size) -> [Int] {
-  bounds[
-    bounds.partition_point(bound => bound < first)..bounds.partition_point(bound => bound <= end)
-  ]
+  from_first = bounds[bounds.partition_point(bound => bound < first)..]
+  from_first[..from_first.partition_point(bound => bound <= end)]
 }
 
 // Removes a prime's proper multiples. The rows of its layer are read for the last time.
 fn Sieve.remove_multiples<n, h>(edit self, layer: Layer, step: Step<h>) {
   // Where quotient / prime is small, its total is in the small table.
-  parallel.parts(
-    edit @rows,
-    bounds_between(@tile_bounds, layer.end, @rows.size),
-    (_, edit tile) => {
-      if not can_wait(tile, step.prime) { apply(step, edit tile, @small, @root) }
-    },
-  )
+  later_tiles = bounds_between(@tile_bounds, layer.end, @rows.size)
+  parallel.parts(edit @rows, later_tiles, (_, edit tile) => {
+    if not can_wait(tile, step.prime) { apply(step, edit tile, @small, @root) }
+  })
 
   // Where it's large, its total is in the row of divisor * prime, which is in this layer.
   for at in layer.start..layer.end {

@@ -34,6 +34,11 @@ fn shape(largest: u32, modulus: u64) -> Shape {
   Shape { entries, columns, blocks: entries.ceil_div(columns * block_rows) }
 }
 
+pub fn bytes_needed(largest: u32, modulus: u64, words: Size) -> Int {
+  Shape { entries, columns, blocks } = shape(largest, modulus)
+  8 * words * (entries + 2 * blocks * columns)
+}
+
 // Starts with every odd number up to `largest`.
 pub fn of_odd_numbers<n>(largest: u32, modulus: Divider, power: Power) -> SmallTotals<n> {
   require modulus.divisor % 2 == 0

@@ -6,9 +6,18 @@ import ./sieve
 import ./width { Width }
 
 pub fn prime_total(request: Request) -> big.Nat {
-  factor = request.class.common_factor()
-  if factor > 1 or request.limit < 2 { return contribution(request, factor) }
+  if not needs_sieve(request) { return contribution(request, request.class.common_factor()) }
   contribution(request, 2).add(odd_prime_total(request))
+}
+
+// The size of the tables that `prime_total` would make.
+pub fn table_bytes(request: Request) -> Size {
+  if not needs_sieve(request) { return 0 }
+  sieve.bytes_needed(request, width.choose(request.limit, request.power))
+}
+
+fn needs_sieve(request: Request) -> Bool {
+  request.limit >= 2 and request.class.common_factor() == 1
 }
 
 // What one number adds to the total.

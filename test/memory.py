@@ -1,0 +1,42 @@
+#!/usr/bin/env python3
+"""Checks that the amount in a refusal is what the built program, $PROGRAM, really needs."""
+import os
+import re
+import subprocess
+import sys
+
+PROGRAM = os.environ["PROGRAM"]
+OVERHEAD_MIB = 16
+
+REQUESTS = [
+    "1e13",
+    "1e14",
+    "1e13 -p 1",
+    "1e12 -p 3",
+    "1e11 -p 16",
+    "1e13 -p 2 -r 1 -m 30030",
+    "1e13 -p 2 -r 2 -m 1000003",
+    "1e13 -r 1 -m 1e18",
+]
+
+
+def needed_mib(arguments):
+    refused = subprocess.run([PROGRAM, *arguments, "--memory", "0"], capture_output=True, text=True)
+    assert refused.returncode == 1 and refused.stdout == "", refused
+    return int(re.search(r"--memory (\d+)M", refused.stderr).group(1))
+
+
+def peak_mib(arguments):
+    process = subprocess.Popen([PROGRAM, *arguments], stdout=subprocess.DEVNULL)
+    _, status, usage = os.wait4(process.pid, 0)
+    assert status == 0, (arguments, status)
+    return usage.ru_maxrss / (1 << 20 if sys.platform == "darwin" else 1 << 10)
+
+
+for request in REQUESTS:
+    needed = needed_mib(request.split())
+    peak = peak_mib([*request.split(), "--memory", f"{needed}M"])
+    print(f"{request}: asked for {needed} MiB, and took {peak:.1f}")
+    assert peak <= needed, "it took more than it was allowed"
+    # Pages of zeros that are never written are allocated, but the system does not count them.
+    assert needed <= 1.2 * peak + OVERHEAD_MIB, "it asked for much more than it took"
