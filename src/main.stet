@@ -1,4 +1,5 @@
-// prime-totals LIMIT [--power K] [--remainder R --modulus M] [--memory SIZE]
+// prime-totals LIMIT [--power K] [--modulus M [--remainder R]] [--memory SIZE]
+import big
 import cli
 import io
 import settings
@@ -16,7 +17,7 @@ const name = "prime-totals"
 data Options {
   limit: Text,
   power: Power = 0,     // add up the primes' Kth powers, so 0 counts them
-  modulus: Text?,       // the modulus of the class
+  modulus: Text?,       // without --remainder, list the total of every class
   remainder: Text?,     // only take the primes that leave R when divided by M
   memory: Text = "1G",  // the most memory to use, such as 512M or 8G
 }
@@ -37,12 +38,28 @@ fn number_between(label: Str, text: Str, low: Int, high: Int) -> Int {
   fail Invalid { message: "{label} has to be a whole number from {low} to {high.with_commas()}" }
 }
 
-fn read_class(options: Options) -> Class {
-  if options.modulus is none and options.remainder is none { return request.unrestricted }
-  modulus_text = options.modulus else fail Invalid { message: "--remainder needs --modulus" }
-  remainder_text = options.remainder else fail Invalid { message: "--modulus needs --remainder" }
-  modulus: Modulus = number_between("--modulus", modulus_text, 1, width.max_limit)
-  Class { remainder: number_between("--remainder", remainder_text, 0, modulus - 1), modulus }
+fn total_within(asked: Request, allowance: Int) -> big.Nat {
+  memory.admit(asked, allowance)
+  totals.prime_total(asked)
+}
+
+// Prints a line for each remainder, and then the unrestricted total, which is worked out
+// separately.
+fn print_every_class(whole: Request, modulus: Modulus, allowance: Int) {
+  // Refuse before the first line. No class needs more than the one that 1 is in.
+  of_one = Request { ..whole, class: Class { remainder: 1 % modulus, modulus } }
+  is_larger = totals.table_bytes(of_one) > totals.table_bytes(whole)
+  memory.admit(if is_larger { of_one } else { whole }, allowance)
+
+  var sum = big.Nat.zero()
+  for remainder in 0..modulus {
+    total = total_within(Request { ..whole, class: Class { remainder, modulus } }, allowance)
+    Console.print("{remainder} {total}")
+    sum = sum.add(total)
+  }
+
+  if sum != total_within(whole, allowance) { panic("the classes don't add up to the whole") }
+  Console.print("all {sum}")
 }
 
 fn run(options: Options) {
@@ -50,11 +67,23 @@ fn run(options: Options) {
   claim before totals.prime_total(started) { memory.admit(request: started) returned _ }
 
   limit: Limit = number_between("LIMIT", options.limit, 0, width.max_limit)
-  asked = Request { limit, power: options.power, class: read_class(options) }
+  whole = Request { limit, power: options.power, class: request.unrestricted }
   allowance = settings.SizeBase.binary.parse_size(options.memory)
     else fail Invalid { message: "--memory has to be a size, such as 512M or 8G" }
-  memory.admit(asked, allowance)
-  Console.print("{totals.prime_total(asked)}")
+
+  modulus_text = options.modulus else {
+    if options.remainder is not none { fail Invalid { message: "--remainder needs --modulus" } }
+    Console.print("{total_within(whole, allowance)}")
+    return
+  }
+
+  modulus: Modulus = number_between("--modulus", modulus_text, 1, width.max_limit)
+  if options.remainder is some(text) {
+    class = Class { remainder: number_between("--remainder", text, 0, modulus - 1), modulus }
+    Console.print("{total_within(Request { ..whole, class }, allowance)}")
+  } else {
+    print_every_class(whole, modulus, allowance)
+  }
 }
 
 fn main() -> u8 {

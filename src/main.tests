@@ -48,3 +48,22 @@ test "a request that won't fit is refused with an amount that's enough" with sce
     expect_invalid("1e6 --memory lots", "--memory has to be a size")
   })
 }
+
+test "a modulus alone lists every class, and their sum" with scenarios {
+  with_tool(() => {
+    expect_output("100 -m 4", "0 0\n1 11\n2 1\n3 13\nall 25\n")
+    expect_output("10 -m 3 -p 2", "0 9\n1 49\n2 29\nall 87\n")
+    expect_output("10 -m 1", "0 4\nall 4\n")
+  })
+}
+
+test "a list is refused before its first line, with what its largest part needs" with scenarios {
+  with_tool(() => {
+    // The unrestricted total needs the most with a small modulus, and a class with a large one.
+    for (list, largest) in [("1e16 -m 3", "1e16"), ("1e16 -m 1e9", "1e16 -m 1e9 -r 1")] {
+      refused = run_command(list)
+      expect refused.exit_code == 1 and refused.stdout == ""
+      expect refused == run_command(largest)
+    }
+  })
+}

@@ -17,6 +17,8 @@ REQUESTS = [
     "1e13 -p 2 -r 1 -m 30030",
     "1e13 -p 2 -r 2 -m 1000003",
     "1e13 -r 1 -m 1e18",
+    "1e13 -p 1 -m 6",
+    "1e12 -p 3 -m 5",
 ]
 
 
