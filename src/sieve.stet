@@ -31,8 +31,7 @@ type Sieve<n, h> {
   power: Power,
   modulus: Divider,
   divisors: Layers,
-  rows: List<Row<n>>,      // one for each divisor, in the same order
-  tile_bounds: List<Int>,  // cuts the rows into runs whose quotients descend
+  rows: List<Row<n>>,  // one for each divisor, in the same order
   small: SmallTotals<h>,
 }
 
@@ -60,9 +59,10 @@ pub fn odd_prime_total<n, h>(request: Request) -> Wide<n> {
     by_prime: RowDivider(layer.prime, sieve.modulus.divisor),
   })
 
+  bounds = all_layers.map(layer => Int(layer.end)) + [sieve.rows.size]
   for i, layer in all_layers {
     sieve.catch_up(layer.start, layer.end, steps[..i])
-    sieve.remove_multiples(layer, steps[i])
+    sieve.remove_multiples(layer, steps[i], bounds[i..])
   }
 
   sieve.catch_up(sieve.divisors.place_of(1), sieve.rows.size, steps)
@@ -86,8 +86,7 @@ fn start<n, h>(request: Request) -> Sieve<n, h> {
   })
 
   small = small_totals.of_odd_numbers<h>(root, modulus, request.power)
-  tile_bounds = cut_into_tiles(divisors)
-  Sieve { root, power: request.power, modulus, divisors, rows, tile_bounds, small }
+  Sieve { root, power: request.power, modulus, divisors, rows, small }
 }
 
 // The size of the tables that `start` would make.
@@ -96,39 +95,21 @@ pub fn bytes_needed(request: Request, chosen: Width) -> Int {
   modulus = request.class.even_modulus()
   row_count = layers.count(root, modulus)
   row_bytes = 8 * (2 + chosen.words)
-
-  // The list of bounds grows by doubling, and its old copies may not be reused.
-  tile_bytes = 4 * 8 * (row_count / tile_rows)
   row_count * row_bytes
-    + tile_bytes
     + layers.bytes_needed(root, row_count)
     + small_totals.bytes_needed(root, modulus, chosen.half_words)
 }
 
-fn cut_into_tiles(divisors: Layers) -> List<Int> {
-  var bounds: List<Int> = [0], last = 0
-  for end in divisors.layers.map(layer => layer.end) + [divisors.numbers.size] {
-    while last < end {
-      last = min(last + tile_rows, end)
-      bounds.push(last)
-    }
-  }
-
-  bounds
-}
-
-// The bounds of the tiles that make up the rows from `first` to `end`.
-fn bounds_between(bounds: [Int], first: Size, end: Size) -> [Int] {
-  from_first = bounds[bounds.partition_point(bound => bound < first)..]
-  from_first[..from_first.partition_point(bound => bound <= end)]
-}
-
 // Removes a prime's proper multiples. The rows of its layer are read for the last time.
-fn Sieve.remove_multiples<n, h>(edit self, layer: Layer, step: Step<h>) {
+// `later_bounds` cuts the rows after those into layers, in each of which the quotients descend.
+fn Sieve.remove_multiples<n, h>(edit self, layer: Layer, step: Step<h>, later_bounds: [Int]) {
   // Where quotient / prime is small, its total is in the small table.
-  later_tiles = bounds_between(@tile_bounds, layer.end, @rows.size)
-  parallel.parts(edit @rows, later_tiles, (_, edit tile) => {
-    if not can_wait(tile, step.prime) { apply(step, edit tile, @small, @root) }
+  parallel.parts(edit @rows, later_bounds, (_, edit rows) => {
+    // A tile's first row decides for all of it, as it does in `catch_up`.
+    due = rows.partition_point(row => not can_wait(row, step.prime)).round_up(tile_rows)
+    rows[..min(due, rows.size)].parallel_chunks(tile_rows, (_, edit tile) => {
+      apply(step, edit tile, @small, @root)
+    })
   })
 
   // Where it's large, its total is in the row of divisor * prime, which is in this layer.
@@ -144,16 +125,15 @@ fn Sieve.remove_multiples<n, h>(edit self, layer: Layer, step: Step<h>) {
   @small.remove(@divisors.numbers[layer.start + 1..layer.end])
 }
 
-// The small totals below a prime's square never change again, so a tile that only reads those can
-// put that prime off. Most tiles put off most primes, and then take them all in one visit to
-// memory.
-fn can_wait<n>(tile: [Row<n>], prime: u64) -> Bool { tile[0].quotient < prime * prime * prime }
+// The small totals below a prime's square never change again, so a row that only reads those can
+// put that prime off. Most rows put off most primes, and then take them all in one visit to memory.
+fn can_wait<n>(row: Row<n>, prime: u64) -> Bool { row.quotient < prime * prime * prime }
 
-// Applies the steps that these rows have put off.
+// Applies the steps that the rows of one layer have put off.
 fn Sieve.catch_up<n, h>(edit self, first: Size, end: Size, steps: [Step<h>]) {
-  parallel.parts(edit @rows, bounds_between(@tile_bounds, first, end), (_, edit tile) => {
+  @rows[first..end].parallel_chunks(tile_rows, (_, edit tile) => {
     for step in steps {
-      if can_wait(tile, step.prime) { apply(step, edit tile, @small, @root) }
+      if can_wait(tile[0], step.prime) { apply(step, edit tile, @small, @root) }
     }
   })
 }
@@ -211,15 +191,15 @@ fn Sieve.surviving_prime_total<n, h>(self) -> Wide<n> {
   )
 
   up_to_cube_root =
-    primes.partition_point(prime => { u64(prime) * prime <= survivors.quotient / prime })
+    primes.partition_point(prime => u64(prime) * prime <= survivors.quotient / prime)
 
   repeats = parallel_sum<n>(up_to_cube_root, i => @repeats_total(primes[i..], rows[i..]))
   one = wide.of<n>(u64(survivors.remainder == 1))
   survivors.total.plus(repeats).minus(composites).minus(one)
 }
 
-// What's taken too often, of the products least * middle * x whose least factor is
-// the first of these primes.
+// What's taken too often, of the products least * middle * x, where `least` is the first of these
+// primes.
 fn Sieve.repeats_total<n, h>(self, primes: [u32], rows: [Row<n>]) -> Wide<n> {
   least = primes[0]
   by_least = RowDivider(least, @modulus.divisor)
