@@ -60,12 +60,14 @@ pub inline fn Multiplier.times(self, value: u64) -> u64 {
 
 // Returns the number below the modulus whose product with `value` leaves 1.
 pub fn inverse(value: u64, modulus: Divisor) -> u64 {
-  require value.gcd(modulus) == 1
-
   // Euclid's algorithm. Each remainder is `value` times its coefficient, modulo the modulus.
   var previous: u64 = modulus, remainder = value % modulus
   var previous_coefficient = 0, coefficient = 1
   while remainder != 1 {
+    if remainder == 0 {
+      panic("a value that shares a factor with the modulus has no inverse")
+    }
+
     steps = Int(previous / remainder)
     (previous, remainder) = (remainder, previous % remainder)
     (previous_coefficient, coefficient) = (coefficient, previous_coefficient - steps * coefficient)
