@@ -17,3 +17,10 @@ SPEC.md is a short brief, so these are decisions that its owner may want to chan
 5. A run never takes more memory than I allowed, and what it takes grows with the limit's square root.
 6. If my request doesn't fit, I'm told how much it needs before any work is done, and allowing that
    much is enough.
+
+## Other rules
+- A remainder that isn't below the modulus is refused, and not reduced.
+- A class whose members share a factor holds at most one prime, so it needs no tables at any limit.
+- A list of classes is refused before its first line, with the need of its largest part.
+- The allowance isn't compared with what the machine has. If the machine runs out first, the program
+  says so and exits with 102, unless the system kills it.
