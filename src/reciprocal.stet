@@ -32,11 +32,7 @@ proof fn rounding_is_harmless(dividend: Int, divisor: Int, multiplier: Int, scal
   unit = (1 << 64) * scale
   excess = multiplier * divisor - unit
   prove 0 <= dividend * excess < unit
-  prove dividend * multiplier * divisor == dividend * unit + dividend * excess
-  prove quotient * unit * divisor <= dividend * unit
-  prove (dividend + 1) * unit <= (quotient + 1) * unit * divisor
   prove quotient * unit <= dividend * multiplier < (quotient + 1) * unit
-  prove quotient * scale <= dividend * multiplier / (1 << 64) < (quotient + 1) * scale
 }
 
 // Multiplies by `factor` and takes the remainder, with no division (Shoup's method).

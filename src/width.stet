@@ -34,7 +34,6 @@ fn bound_bits(largest: Limit, power: Power) -> Int {
   largest_term = big.Nat.from_u64(u64(largest)).pow(power)
   bits = big.Nat.from_u64(u64(most_repeats * largest)).mul(largest_term).bit_length()
   proof powers_agree(largest, power)
-  proof powers_agree(2, bits)
   bits
 }
 
@@ -81,7 +80,6 @@ proof fn sum_is_within_bound(largest: Int, power: Int, numbers: [Int]) {
     power_grows_with_base(n, largest, power)
   }
 
-  power_grows_with_base(0, largest, power)
   prove sum_of_powers(numbers, power) <= numbers.size * largest.power(power)
 }
 
