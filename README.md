@@ -37,7 +37,7 @@ line. It uses every core, unless `STET_CORES` gives a lower number. On four core
 | `1e13` | 0.3 s | 78 MiB |
 | `1e13 -r 1 -m 4` | 0.4 s | 78 MiB |
 | `1e13 -p 1` | 0.5 s | 90 MiB |
-| `1e13 -p 3` | 0.9 s | 114 MiB |
+| `1e13 -p 3` | 0.9 s | 115 MiB |
 | `1e13 -p 16` | 5 s | 274 MiB |
 | `1e15` | 6 s | 627 MiB |
 | `1e16` | 30 s | 1,948 MiB |
@@ -57,7 +57,8 @@ so neither time nor memory grows with the number of classes. The top of src/siev
 
 ## What's only tested, or checked as it runs
 - **The totals** are tested against a list of primes, the textbook form of the method, and published
-  values up to 10^14. The multiword and modular arithmetic are tested against exact arithmetic.
+  values up to 10^14, or 10^16 in slow/largest.sh. The multiword and modular arithmetic are tested
+  against exact arithmetic.
 - **The classes add up to the unrestricted total.** That's tested, and checked on every run that lists
   the classes, against a total that's worked out separately.
 - **The calculated need covers the memory really used.** test/memory.py measures the peak of the built

@@ -22,10 +22,10 @@ expect_total 1699246443377779418889494 1e13 --power 1
 expect_total 18803924340 1e12 --remainder 1 --modulus 4
 expect_total 18803987677 1e12 --remainder 3 --modulus 4
 
-# One for each wider total. These were checked modulo 2^61 - 1 against a separate program.
+# One for each wider total but the widest, which is in slow/.
+# These were checked modulo 2^61 - 1 against a separate program.
 expect_total 5631306182096854288417358570517459397 1e13 -p 2 -r 1 -m 3
 expect_total 6068695735355095325855732053940764060924497781700049245705111325259727 1e12 -p 5
 expect_total 4037545868432076376638246807740097852380629669109991404467279744061081142345214450162543394699628236572177 1e12 -p 8
 expect_total 3025084396433589453535447884390460195871081321213211903157124239834031888888113879909779970660114159834396766800305565846160527893709650296639 1e12 -p 11
 expect_total 196901095162747684719157579548121385547005503163383573024227154489792733951736873597393418456148245328143340368963868619177054288453326826777048886190732237666714416551410603061793956282141458906658266421120146805176838 1e13 -p 16
-expect_total 18281087671361340845349114314779127958115326921396452323223554708623176736971449227808591719335400744831724454304178121735774348887723282614184916687188280009297951153028243981971950097542961219479912888450072056024509213367474868498001 1e14 -p 16 --memory 2G
