@@ -26,7 +26,8 @@ Options is cli.Cli {
   limit as "LIMIT",
   power as "-p --power K",
   modulus as "-m --modulus M",
-  remainder as "-r --remainder R"
+  remainder as "-r --remainder R",
+  memory as "--memory SIZE"
 }
 
 type Invalid { message: Text }
