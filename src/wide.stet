@@ -66,6 +66,62 @@ pub inline fn product<n, a, b>(left: Wide<a>, right: Wide<b>) -> Wide<n> {
   Wide { words }
 }
 
+// Adds left * right, without forming the product first.
+pub inline fn Wide.plus_product<n, a, b>(self, left: Wide<a>, right: Wide<b>) -> Wide<n> {
+  require b <= n
+
+  var words = @words, lost: u64 = 0
+  for i in 0..a {
+    factor = left.words[i]
+    if i > 0 and factor == 0 { continue }
+    var carry: u64 = 0
+    for j in 0..b {
+      if i + j < n {
+        (words[i + j], carry) = multiply_add(factor, right.words[j], words[i + j], carry)
+      } else {
+        lost |= right.words[j]
+      }
+    }
+
+    for j in b..n {
+      if i + j < n {
+        words[i + j] = words[i + j] +% carry
+        carry = u64(words[i + j] < carry)
+      }
+    }
+
+    lost |= carry
+  }
+
+  if lost != 0 { panic("a sum of products overflowed") }
+  Wide { words }
+}
+
+pub inline fn Wide.times_plus<n>(self, factor: u64, other: Wide<n>) -> Wide<n> {
+  var words = @words, carry: u64 = 0
+  for i in 0..n {
+    (words[i], carry) = multiply_add(words[i], factor, other.words[i], carry)
+  }
+
+  if carry != 0 { panic("a product overflowed") }
+  Wide { words }
+}
+
+pub inline fn widen<n, a>(value: Wide<a>) -> Wide<n> {
+  require a <= n
+
+  var words = [u64(0); n]
+  for i in 0..a { words[i] = value.words[i] }
+  Wide { words }
+}
+
+// Takes half the steps of `power`, since the base's square fits in a word.
+pub inline fn small_power<n>(base: u32, exponent: Int) -> Wide<n> {
+  var value = of<n>(if exponent & 1 == 1 { base } else { 1 })
+  for _ in 0..exponent >> 1 { value = value.times_plus(u64(base) * base, of<n>(0)) }
+  value
+}
+
 pub inline fn power<n>(base: u64, exponent: Int) -> Wide<n> {
   var value = of<n>(1)
   for _ in 0..exponent { value = product<n, 1, n>(of<1>(base), value) }

@@ -60,3 +60,31 @@ test "scaling is exact, or panics if it doesn't fit" (words: [Word; 2], up: u64,
   exact = a.to_nat().mul(big.Nat.from_u64(up)).div_rem(big.Nat.from_u64(down)) else return
   expect outcome(() => a.scaled(up, down)) == if_it_fits(exact.quotient, 2)
 }
+
+test "a sum with a product is exact, or panics if it doesn't fit" (
+  start: [Word; 4],
+  left: [Word; 2],
+  right: [Word; 3],
+) {
+  (total, a, b) = (number(start), number(left), number(right))
+  exact = total.to_nat().add(a.to_nat().mul(b.to_nat()))
+  expect outcome(() => total.plus_product(a, b)) == if_it_fits(exact, 4)
+  expect outcome(() => total.plus_product(b, a)) == if_it_fits(exact, 4)
+  expect outcome(() => widen<7, 4>(total).plus_product(a, b)) == exact
+}
+
+test "a step of Horner's rule is exact, or panics if it doesn't fit" (
+  left: [Word; 3],
+  word: [Word; 1],
+  right: [Word; 3],
+) {
+  (a, factor, b) = (number(left), number(word), number(right))
+  exact = a.to_nat().mul(factor.to_nat()).add(b.to_nat())
+  expect outcome(() => a.times_plus(factor.words[0], b)) == if_it_fits(exact, 3)
+}
+
+test "a small base's power is exact, or panics if it doesn't fit" (base: u32) {
+  exponent: Size = each(0, 1, 2, 5, 8, 16)
+  exact = big.Nat.from_u64(base).pow(exponent)
+  expect outcome(() => small_power<4>(base, exponent)) == if_it_fits(exact, 4)
+}
