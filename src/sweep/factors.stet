@@ -1,0 +1,201 @@
+// Says of each number on the wheel what its least prime factor is, which is when the sieve removes
+// it, and whether it has an even or an odd number of prime factors, which is its sign.
+import masks
+import ../reciprocal { Divider }
+import ./wheel { Wheel }
+
+// A number is `repeated` if a square divides it.
+pub type Kind = even | odd | repeated
+
+// A kind times 4096, plus a rank. A composite's rank is 1 more than its least prime's index in
+// `Factors.primes`, and a number that shares a factor with the modulus has rank 0.
+pub type Code = u16
+
+const kind_shift = 12
+const rank_mask: Code = (1 << kind_shift) - 1
+const never_removed = rank_mask  // the rank of 1 and of the primes
+
+pub const prime_code: Code = (1 << kind_shift) + never_removed
+pub const one_code: Code = never_removed
+pub const left_out: Code = 0
+pub const first_repeated_code: Code = 2 << kind_shift
+
+pub inline fn rank_of(code: Code) -> Size { code & rank_mask }
+pub inline fn is_odd(code: Code) -> Bool { code >> kind_shift == 1 }
+
+// The codes for which `code & mask` is one of the `span` values from `low`.
+pub data Selection { mask: u16, low: u16, span: u16 }
+
+pub inline fn Selection.has(self, code: Code) -> Bool { (code & @mask) -% @low < @span }
+
+// The numbers of one kind, apart from 1, that are left once `removed` primes have been dealt with.
+pub fn survivors_of(kind: Kind, removed: Size) -> Selection {
+  last = if kind is :odd { never_removed } else { never_removed - 1 }
+  low = u16(min(removed + 1, never_removed))
+  Selection { mask: u16.max_value(), low: u16(Int(kind) << kind_shift) + low, span: last + 1 - low }
+}
+
+pub fn all_survivors(removed: Size) -> Selection {
+  low = u16(min(removed + 1, never_removed))
+  Selection { mask: rank_mask, low, span: never_removed + 1 - low }
+}
+
+// Codes are tested a vector at a time, so a list of them ends with this many that mean nothing.
+pub const padding = 64
+
+// Stores base + number for each number whose code is selected, and returns how many there are.
+pub simd fn select(
+  selection: Selection,
+  codes: [Code],
+  base: u32,
+  numbers: [u32],
+  edit selected: [u32],
+) -> Size {
+  require codes.size >= numbers.size + padding
+
+  var count = 0
+  for at in 0..numbers.size by padding {
+    group = codes[at..at + padding]
+    var mask = masks.bitmask_x64(k => selection.has(group[k]))
+    if numbers.size - at < padding { mask &= (u64(1) << (numbers.size - at)) - 1 }
+    while mask != 0 {
+      selected[count] = base + numbers[at + mask.trailing_zeros()]
+      count += 1
+      mask = masks.clear_first_set_bit(mask)
+    }
+  }
+
+  count
+}
+
+pub const batch_size = 1024
+
+pub type Factors {
+  pub readonly wheel: Wheel,
+  // Those beyond the wheel's that don't divide the modulus, up to the largest number's square root.
+  pub readonly primes: List<Divider>,
+  modulus_primes: List<Divider>,  // those beyond the wheel's that do
+  codes: List<Code>,              // by place
+}
+
+// Keeps the codes up to `kept`, from which `fill` works out any others up to `largest`.
+// The wheel has to have a turn more than a batch does.
+pub fn Factors.new(take wheel: Wheel, modulus: u64, kept: Size, largest: Size) -> Factors {
+  require kept >= largest / wheel.size.next_prime
+  require wheel.numbers.size >= wheel.size.turn_places + batch_size
+
+  size = wheel.size
+  var factors = Factors {
+    wheel,
+    primes: primes_between(size.next_prime, max(largest, size.turn).isqrt(), p => modulus % p != 0),
+    modulus_primes: primes_between(size.next_prime, Int(modulus), p => modulus % p == 0),
+    codes: [],
+  }
+
+  if factors.primes.size >= never_removed - 1 { panic("a code has room for every prime's rank") }
+  turns = turns_kept(size, kept)
+  var codes = List.filled(turns * size.turn_places + padding, left_out)
+
+  // The first turn depends on itself. Taking it all for primes is right below the first prime's
+  // square, and each round is right for that prime times as far.
+  codes[..size.turn_places].fill(prime_code)
+  for _ in 0..2 {
+    guess = copy codes[..size.turn_places]
+    factors.fill_from(guess, 0, edit codes[..size.turn_places])
+  }
+
+  var done = 1
+  chunk_size = factors.wheel.numbers.size - size.turn_places
+  while done < turns {
+    next = min(done * size.next_prime, turns)
+    codes[..next * size.turn_places].edit_split(
+      done * size.turn_places,
+      (edit known, edit rest) => {
+        rest.parallel_chunks(chunk_size, (start, edit chunk) => {
+          factors.fill_from(known, (done + start / size.turn_places) * size.turn, edit chunk)
+        })
+      },
+    )
+
+    done = next
+  }
+
+  factors.codes = codes
+  factors
+}
+
+fn turns_kept(size: wheel.WheelSize, kept: Size) -> Size { kept / size.turn + 1 }
+
+pub fn bytes_needed(size: wheel.WheelSize, kept: Size) -> Int {
+  2 * (turns_kept(size, kept) * size.turn_places + padding)
+}
+
+fn primes_between(low: Size, high: Size, keep: fn(u64) -> Bool) -> List<Divider> {
+  var is_composite = List.filled(high + 1, false), primes = List<Divider>()
+  for number in 3..=high by 2 {
+    if is_composite[number] { continue }
+    if number >= low and keep(u64(number)) { primes.push(Divider(u64(number))) }
+    for multiple in number * number..=high by 2 * number { is_composite[multiple] = true }
+  }
+
+  primes
+}
+
+// Works out the codes of the numbers that follow `base`, which is a multiple of the turn.
+pub fn Factors.fill(self, base: Size, edit codes: [Code]) { @fill_from(@codes, base, edit codes) }
+
+// The primes go from the largest down, so the last to write a number's code is its least factor.
+simd fn Factors.fill_from(self, known: [Code], base: Size, edit codes: [Code]) {
+  top = base + @wheel.numbers[codes.size - 1]
+  places = @wheel.places[..]
+  codes.fill(prime_code)
+  for index in reverse 0..@primes.partition_point(p => p.divisor * p.divisor <= top) {
+    by_prime = @primes[index]
+    prime = Int(by_prime.divisor)
+    first = @wheel.count_up_to(max(prime - 1, Int(by_prime.divide(u64(base)))))
+    end = @wheel.count_up_to(Int(by_prime.divide(u64(top))))
+    (turns, at) = @wheel.locate(first)
+    cofactors = @wheel.numbers[at..at + end - first]
+    start = prime * turns - base - 1
+    rank = u16(index + 1)
+    for i, cofactor in known[first..end] {
+      // The cofactor's kind, flipped, unless it has this prime too.
+      kind = if cofactor & rank_mask == rank { 2 } else { min((cofactor >> kind_shift) ^ 1, 2) }
+      codes[places[(start + prime * cofactors[i]) >> 1]] = (kind << kind_shift) | rank
+    }
+
+    if prime * prime > base {
+      codes[places[(prime * prime - base - 1) >> 1]] = first_repeated_code | rank
+    }
+  }
+
+  for by_prime in @modulus_primes {
+    prime = Int(by_prime.divisor)
+    first = @wheel.count_up_to(base / prime)
+    (turns, at) = @wheel.locate(first)
+    for cofactor in @wheel.numbers[at..at + @wheel.count_up_to(top / prime) - first] {
+      codes[places[(prime * (turns + cofactor) - base - 1) >> 1]] = left_out
+    }
+  }
+
+  if base == 0 { codes[0] = one_code }
+}
+
+// Visits the selected numbers above `low` and up to `high`, in order and a batch at a time.
+pub inline fn Factors.each_batch(
+  self,
+  selection: Selection,
+  low: Size,
+  high: Size,
+  edit batch: [u32],
+  visit: fn(edit [u32]),
+) {
+  if low >= high { return }
+  end = @wheel.count_up_to(high)
+  for first in @wheel.count_up_to(low)..end by batch_size {
+    (base, at) = @wheel.locate(first)
+    numbers = @wheel.numbers[at..at + min(batch_size, end - first)]
+    count = select(selection, @codes[first..], base, numbers, edit batch)
+    if count > 0 { visit(edit batch[..count]) }
+  }
+}
