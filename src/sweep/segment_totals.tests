@@ -1,0 +1,56 @@
+import big
+
+type SmallPower = Int where 0 <= it <= 3
+
+const segment = Segment { base: 300, top: 893 }
+
+fn totals_of(numbers: [u32], classes: Classes, power: Power, value: Int) -> List<Wide<1>> {
+  classes.remainders.map(remainder => {
+    members =
+      numbers.filter(n => n <= value and classes.column_of(n) == classes.column_of(remainder))
+    wide.of<1>(u64(1000 + members.sum(n => Int(n).pow(power))))
+  })
+}
+
+test "each total is that of the numbers still in, and a lookup enters it" (power: SmallPower) {
+  (modulus, wanted): (u64, u64?) =
+    each((2, some(u64(1))), (10, some(u64(7))), (10, none), (22, none))
+  wheel = Wheel(:primes_to_5, 20)
+  classes = Classes(modulus, wanted)
+  var left = wheel.numbers.map(n => n + 300).filter(n => n <= 893 and u64(n).gcd(modulus) == 1)
+  var totals = SegmentTotals<1>(wheel.numbers.size, classes.count(), power)
+  totals.start(wheel, classes, segment, left)
+  for prime in [u32(7), 13] {
+    totals.remove(wheel, classes, prime, left.filter(n => n % prime == 0).map(n => n / prime))
+    left.retain(n => n % prime != 0)
+  }
+
+  var carried = List.filled(classes.count(), wide.of<1>(1000))
+  totals.add_up(edit carried)
+  expect carried == totals_of(left, classes, power, segment.top)
+  if each(false, true) { totals.flatten() }
+
+  values = [301, 306, 307, 419, 420, 421, 600, 893]
+  numbers: List<u32> = [7, 13, 17, 19, 23, 29, 31, 37]
+  factor = Factor { sign: :minus, weight: wide.of<1>(u64(3)), column: classes.column_of(3) }
+  var expected = Ledger<2>(classes), entered = Ledger<2>(classes)
+  for i, value in values {
+    expect totals.up_to(wheel, value) == totals_of(left, classes, power, value)
+    var alone = List.filled(classes.count(), wide.of<1>(0))
+    alone[classes.column_of(numbers[i])] = wide.small_power<1>(numbers[i], power)
+    expected.enter_product(classes, factor, alone, totals.up_to(wheel, value))
+  }
+
+  totals.enter_lookups(
+    wheel,
+    classes,
+    factor,
+    values.size,
+    i => values[i],
+    i => wide.small_power<1>(numbers[i], power),
+    i => classes.column_of(numbers[i]),
+    edit entered,
+  )
+
+  expect entered.balances(classes) == expected.balances(classes)
+}
