@@ -22,6 +22,10 @@ import ./width { Power, Width }
 const tile_rows = 512  // few enough to stay in the cache
 const sum_parts = 256
 
+// No sum takes a number more often than this. The worst is the last step, which meets a product of
+// three primes once for each of them.
+pub const most_repeats = 3
+
 // For a divisor d: limit / d, the class remainder / d, and S of those.
 data Row<n> { quotient: u64, remainder: u64, total: Wide<n> }
 

@@ -13,7 +13,7 @@ pub fn prime_total(request: Request) -> big.Nat {
 // The size of the tables that `prime_total` would make.
 pub fn table_bytes(request: Request) -> Size {
   if not needs_sieve(request) { return 0 }
-  sieve.bytes_needed(request, width.choose(request.limit, request.power))
+  sieve.bytes_needed(request, width.choose(request.limit, request.power, sieve.most_repeats))
 }
 
 fn needs_sieve(request: Request) -> Bool {
@@ -37,16 +37,18 @@ fn is_prime(number: Int) -> Bool {
 }
 
 fn odd_prime_total(request: Request) -> big.Nat {
-  chosen = width.choose(request.limit, request.power)
+  chosen = width.choose(request.limit, request.power, sieve.most_repeats)
   match chosen {
     :bits64 => sieve_at<1, 1>(request, chosen)
     :bits128 => sieve_at<2, 1>(request, chosen)
     :bits192 => sieve_at<3, 2>(request, chosen)
     :bits256 => sieve_at<4, 2>(request, chosen)
     :bits384 => sieve_at<6, 3>(request, chosen)
+    :bits448 => sieve_at<7, 4>(request, chosen)
     :bits512 => sieve_at<8, 4>(request, chosen)
     :bits768 => sieve_at<12, 6>(request, chosen)
     :bits1024 => sieve_at<16, 8>(request, chosen)
+    :bits1088 => sieve_at<17, 8>(request, chosen)
   }
 }
 

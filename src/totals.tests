@@ -144,7 +144,9 @@ test "it matches the textbook method where layers have several tiles" {
 test "the widest totals, which only huge limits choose" {
   asked = Request { limit: 100_000, power: max_power, class: Class { remainder: 1, modulus: 3 } }
   expected = plain_total(primes_up_to(100_000), max_power, 1, 3)
+  expect sieve_at<7, 4>(asked, :bits448) == expected
   expect sieve_at<8, 4>(asked, :bits512) == expected
   expect sieve_at<12, 6>(asked, :bits768) == expected
   expect sieve_at<16, 8>(asked, :bits1024) == expected
+  expect sieve_at<17, 8>(asked, :bits1088) == expected
 }

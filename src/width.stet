@@ -7,6 +7,9 @@ pub const max_power = 16
 pub type Limit = Int where 0 <= it <= max_limit
 pub type Power = Int where 0 <= it <= max_power
 
+// The most times that a sum takes each number up to the limit, on average.
+pub type Repeats = Int where 1 <= it <= 1 << 53
+
 // A total of numbers up to the limit has `words`. One of numbers up to the limit's square root has
 // `half_words`.
 pub table Width | words: Size | half_words: Size {
@@ -15,35 +18,39 @@ pub table Width | words: Size | half_words: Size {
   bits192       | 3           | 2
   bits256       | 4           | 2
   bits384       | 6           | 3
+  bits448       | 7           | 4
   bits512       | 8           | 4
   bits768       | 12          | 6
   bits1024      | 16          | 8
+  bits1088      | 17          | 8
 }
 
-// No sum takes a number more often than this. The worst is the last step of the sieve, which meets
-// a product of three primes once for each of them.
-const most_repeats = 3
+// No sum of numbers up to the limit's square root takes one more often than this.
+const half_repeats = 3
 
-spec fn bound(largest: Int, power: Int) -> Int { most_repeats * largest * largest.power(power) }
+spec fn bound(largest: Int, power: Int, repeats: Int) -> Int {
+  repeats * largest * largest.power(power)
+}
 
 spec fn holds(words: Int, value: Int) -> Bool { 0 <= value < 2.power(64 * words) }
 
-fn bound_bits(largest: Limit, power: Power) -> Int {
-  claim result >= 0 and 0 <= bound(largest, power) < 2.power(result)
+fn bound_bits(largest: Limit, power: Power, repeats: Repeats) -> Int {
+  claim result >= 0 and 0 <= bound(largest, power, repeats) < 2.power(result)
 
   largest_term = big.Nat.from_u64(u64(largest)).pow(power)
-  bits = big.Nat.from_u64(u64(most_repeats * largest)).mul(largest_term).bit_length()
+  terms = big.Nat.from_u64(u64(repeats)).mul(big.Nat.from_u64(u64(largest)))
+  bits = terms.mul(largest_term).bit_length()
   proof powers_agree(largest, power)
   bits
 }
 
 // Returns the narrowest width that holds the bound.
-pub fn choose(limit: Limit, power: Power) -> Width {
-  claim holds(result.words, bound(limit, power))
-  claim holds(result.half_words, bound(limit.isqrt(), power))
+pub fn choose(limit: Limit, power: Power, repeats: Repeats) -> Width {
+  claim holds(result.words, bound(limit, power, repeats))
+  claim holds(result.half_words, bound(limit.isqrt(), power, half_repeats))
 
-  bits = bound_bits(limit, power)
-  half_bits = bound_bits(limit.isqrt(), power)
+  bits = bound_bits(limit, power, repeats)
+  half_bits = bound_bits(limit.isqrt(), power, half_repeats)
   width = Width.all.first_where(w => bits <= 64 * w.words and half_bits <= 64 * w.half_words)
     else panic("the widest totals hold the largest limit and power")
   proof power_grows_with_exponent(2, bits, 64 * width.words)
@@ -54,27 +61,29 @@ pub fn choose(limit: Limit, power: Power) -> Width {
 spec fn sum_of_powers(numbers: [Int], power: Int) -> Int { numbers.sum(n => n.power(power)) }
 
 // The harm, said without the bound: whichever numbers up to the limit are added up, and even with
-// three times as many terms as there are such numbers, the sum of their powers fits.
-pub proof fn no_total_overflows(limit: Limit, power: Power, numbers: [Int]) {
-  require numbers.size <= 3 * limit, every n in numbers { 1 <= n <= limit }
-  claim if choose(limit, power) returns width { holds(width.words, sum_of_powers(numbers, power)) }
+// `repeats` times as many terms as there are such numbers, the sum of their powers fits.
+pub proof fn no_total_overflows(limit: Limit, power: Power, repeats: Repeats, numbers: [Int]) {
+  require numbers.size <= repeats * limit, every n in numbers { 1 <= n <= limit }
+  claim if choose(limit, power, repeats) returns width {
+    holds(width.words, sum_of_powers(numbers, power))
+  }
 
-  sum_is_within_bound(limit, power, numbers)
+  sum_is_within_bound(limit, power, repeats, numbers)
 }
 
-pub proof fn no_half_total_overflows(limit: Limit, power: Power, numbers: [Int]) {
+pub proof fn no_half_total_overflows(limit: Limit, power: Power, repeats: Repeats, numbers: [Int]) {
   require numbers.size <= 3 * limit.isqrt(), every n in numbers { 1 <= n <= limit.isqrt() }
-  claim if choose(limit, power) returns width {
+  claim if choose(limit, power, repeats) returns width {
     holds(width.half_words, sum_of_powers(numbers, power))
   }
 
-  sum_is_within_bound(limit.isqrt(), power, numbers)
+  sum_is_within_bound(limit.isqrt(), power, half_repeats, numbers)
 }
 
-proof fn sum_is_within_bound(largest: Int, power: Int, numbers: [Int]) {
-  require largest >= 0, power >= 0, numbers.size <= most_repeats * largest
+proof fn sum_is_within_bound(largest: Int, power: Int, repeats: Int, numbers: [Int]) {
+  require largest >= 0, power >= 0, numbers.size <= repeats * largest
   require every n in numbers { 1 <= n <= largest }
-  claim 0 <= sum_of_powers(numbers, power) <= bound(largest, power)
+  claim 0 <= sum_of_powers(numbers, power) <= bound(largest, power, repeats)
 
   prove every n in numbers { 0 <= n.power(power) <= largest.power(power) } by {
     power_grows_with_base(n, largest, power)
