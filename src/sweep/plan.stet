@@ -1,0 +1,110 @@
+// The sizes of everything in a sweep, worked out from the request before any table is made.
+import ../width { Limit, Power, Width }
+import ./factors
+import ./segment_totals { Segment }
+import ./wheel { WheelSize }
+import ./wheel_sums
+
+// A bound on the terms in any one sum, for each number up to the limit. The most are in the
+// starting totals, which have limit / 2d for each odd d up to the root: under 6 limits in all.
+const most_repeats = 16
+
+// Every row has a column for each class, so with more than this, one class is quicker by itself.
+const most_columns_for_one_class = 128
+const largest_modulus = 10_000
+
+// These keep a core's work in its cache, and the tables small.
+const segment_bytes = 128 * 1024
+const all_spans_bytes = 2 * 1024 * 1024
+const fewest_spans = 16
+const most_spans = 128
+
+pub data Plan {
+  limit: Limit,
+  root: Size,
+  power: Power,
+  modulus: Size,  // it's even
+  wanted: u64?,   // the one remainder, or none for every class
+  columns: Size,
+  width: Width,
+  wheel: WheelSize,
+  segment_turns: Size,
+}
+
+// Returns none if the request has too many classes for its limit.
+pub fn make(limit: Limit, power: Power, modulus: u64, wanted: u64?) -> Plan? {
+  require modulus >= 2, modulus % 2 == 0
+
+  if modulus > largest_modulus { return none }
+  columns = List.filled_by(Int(modulus), r => u64(r)).count(r => r.gcd(modulus) == 1)
+  if wanted is not none and columns > most_columns_for_one_class { return none }
+
+  root = limit.isqrt()
+  chosen = width.choose(limit, power, most_repeats * Int(wheel_sums.scale(power)))
+  size = try choose_wheel(limit, power, Int(modulus), columns, chosen)
+  turn_bytes = 8 * chosen.half_words * columns * size.turn_places
+  Plan {
+    limit,
+    root,
+    power,
+    modulus: Int(modulus),
+    wanted: if columns == 1 { 1 } else { wanted },
+    columns,
+    width: chosen,
+    wheel: size,
+    segment_turns: (segment_bytes / turn_bytes).clamp(1, root / size.turn + 1),
+  }
+}
+
+// A larger wheel leaves less to sieve, but its closed forms take more memory and time to set up.
+fn choose_wheel(
+  limit: Limit,
+  power: Power,
+  modulus: Size,
+  columns: Size,
+  chosen: Width,
+) -> WheelSize? {
+  root = limit.isqrt()
+  WheelSize.all.first_where(size => {
+    budget = 64 * 1024 + (if size is :primes_to_2 { 16 * root } else { root })
+    wheel_sums.period(size, modulus) * (power + 2) <= limit
+      and wheel_sums.bytes_needed(size, modulus, columns, power, chosen.words) <= budget
+  })
+}
+
+pub fn Plan.segment_places(self) -> Size { @segment_turns * @wheel.turn_places }
+
+pub fn Plan.wheel_turns(self) -> Size {
+  max(@segment_turns, factors.batch_size.ceil_div(@wheel.turn_places)) + 1
+}
+
+// The largest number whose code is read more than once: the smaller of two cofactors of a prime.
+pub fn Plan.largest_cofactor(self) -> Size { (@limit / @wheel.next_prime).isqrt() }
+
+// At least the number of primes up to `value`, which is below 1.26 * value / ln(value).
+pub fn most_primes(value: Size) -> Size { 2 * value / max(value.bit_width() - 1, 1) }
+
+// What a span keeps from one pass to the next: a row for each kind and each prime that's removed.
+fn Plan.span_bytes(self) -> Size {
+  8 * @width.half_words * @columns * 2 * (most_primes(@root.isqrt()) + 1)
+}
+
+// Cuts the small quotients into runs for the cores to take. They grow like the cubes, since most
+// lookups are of the lowest.
+pub fn Plan.spans(self) -> List<Segment> {
+  turns = @root.ceil_div(@wheel.turn)
+  count = (all_spans_bytes / @span_bytes()).clamp(fewest_spans, most_spans)
+  var bounds = List.filled_by(count + 1, i => {
+    min((turns * i * i * i).ceil_div(count * count * count) * @wheel.turn, @root)
+  })
+
+  bounds.dedup()
+  List.filled_by(bounds.size - 1, i => Segment { base: bounds[i], top: bounds[i + 1] })
+}
+
+pub inline fn Plan.each_segment(self, span: Segment, visit: fn(Segment)) {
+  length = @segment_turns * @wheel.turn
+  for base in span.base..span.top by length {
+    visit(Segment { base, top: min(base + length, span.top) })
+  }
+}

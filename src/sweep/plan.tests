@@ -1,0 +1,35 @@
+test "the segments cover the small quotients once, from multiples of the turn" {
+  limit = each(4, 1000, 2310 * 2310, 1_000_000_000_000)
+  plan = make(limit, 0, 2, 1) else panic("one class suits any limit from 4")
+  var covered = 0
+  for span in plan.spans() {
+    plan.each_segment(span, segment => {
+      expect segment.base == covered and segment.base % plan.wheel.turn == 0
+      expect 0 < segment.top - segment.base <= plan.segment_turns * plan.wheel.turn
+      covered = segment.top
+    })
+  }
+
+  expect covered == limit.isqrt()
+}
+
+test "more classes take a smaller wheel, and too many have no plan" {
+  limit = 1_000_000_000_000
+  expect make(limit, 1, 10, 7)?.wheel == :primes_to_11
+  expect make(limit, 0, 202, none)?.wheel == :primes_to_5
+  expect make(limit, 0, 2018, none)?.wheel == :primes_to_2
+  expect make(limit, 0, 2018, 1) is none
+  expect make(1000, 0, 2018, none) is none
+  expect make(limit, 0, 1_000_000_000_000_000_000, none) is none
+}
+
+test "the bound on the number of primes holds" {
+  var count = 0
+  for value in 2..3000 {
+    if List.filled_by(value.isqrt() - 1, i => i + 2).all(factor => value % factor != 0) {
+      count += 1
+    }
+
+    expect count <= most_primes(value)
+  }
+}
