@@ -3,6 +3,8 @@
 import big
 import ./request { Request }
 import ./sieve
+import ./sweep/plan { Plan }
+import ./sweep/sweep
 import ./width { Width }
 
 pub fn prime_total(request: Request) -> big.Nat {
@@ -36,7 +38,41 @@ fn is_prime(number: Int) -> Bool {
   number >= 2
 }
 
+fn plan_for(request: Request) -> Plan? {
+  plan.make(
+    request.limit,
+    request.power,
+    request.class.even_modulus(),
+    request.class.odd_remainder(),
+  )
+}
+
 fn odd_prime_total(request: Request) -> big.Nat {
+  if plan_for(request) is some(planned) { sweep_totals(planned)[0] } else { sieve_total(request) }
+}
+
+fn sweep_totals(planned: Plan) -> List<big.Nat> {
+  match planned.width {
+    :bits64 => sweep_at<1, 1>(planned)
+    :bits128 => sweep_at<2, 1>(planned)
+    :bits192 => sweep_at<3, 2>(planned)
+    :bits256 => sweep_at<4, 2>(planned)
+    :bits384 => sweep_at<6, 3>(planned)
+    :bits448 => sweep_at<7, 4>(planned)
+    :bits512 => sweep_at<8, 4>(planned)
+    :bits768 => sweep_at<12, 6>(planned)
+    :bits1024 => sweep_at<16, 8>(planned)
+    :bits1088 => sweep_at<17, 8>(planned)
+  }
+}
+
+fn sweep_at<n, h>(planned: Plan) -> List<big.Nat> {
+  proved require n == planned.width.words and h == planned.width.half_words
+
+  sweep.odd_prime_totals<n, h>(planned)
+}
+
+fn sieve_total(request: Request) -> big.Nat {
   chosen = width.choose(request.limit, request.power, sieve.most_repeats)
   match chosen {
     :bits64 => sieve_at<1, 1>(request, chosen)

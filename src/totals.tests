@@ -1,4 +1,5 @@
 import ./request { Class, unrestricted }
+import ./sweep/wheel { WheelSize }
 import ./width { Power, max_limit, max_power }
 
 type SmallLimit = Int where 0 <= it <= 60_000
@@ -25,8 +26,15 @@ fn plain_total(primes: [Int], power: Power, remainder: Int, modulus: Int) -> big
   total
 }
 
+// Where the sweep answers a request, the sieve has to agree, so every test here checks both.
 fn total(limit: Int, power: Int, remainder: Int, modulus: Int) -> big.Nat {
-  prime_total(Request { limit, power, class: Class { remainder, modulus } })
+  asked = Request { limit, power, class: Class { remainder, modulus } }
+  found = prime_total(asked)
+  if needs_sieve(asked) and plan_for(asked) is not none {
+    expect found == contribution(asked, 2).add(sieve_total(asked))
+  }
+
+  found
 }
 
 test "every small limit, in every class of a few moduli" {
@@ -149,4 +157,33 @@ test "the widest totals, which only huge limits choose" {
   expect sieve_at<12, 6>(asked, :bits768) == expected
   expect sieve_at<16, 8>(asked, :bits1024) == expected
   expect sieve_at<17, 8>(asked, :bits1088) == expected
+}
+
+test "the sweep at the widest totals" {
+  planned = plan.make(100_000, max_power, 6, 1) else panic("two classes suit this limit")
+  expected = [plain_total(primes_up_to(100_000), max_power, 1, 3)]
+  for chosen in [Width.bits384, :bits448, :bits512, :bits768, :bits1024, :bits1088] {
+    expect sweep_totals(Plan { ..planned, width: chosen }) == expected
+  }
+}
+
+type MediumLimit = Int where 1_000_000 <= it <= 30_000_000
+
+test "the sweep matches the sieve on any wheel, in short segments" (
+  limit: MediumLimit,
+  modulus: SmallModulus,
+  pick: u8,
+) {
+  class = Class { remainder: pick % modulus, modulus }
+  if class.common_factor() != 1 { return }
+  asked = Request { limit, power: pick % 3, class }
+  planned = plan_for(asked) else panic("these classes suit these limits")
+  wheel = WheelSize.all[max(pick % 5, Int(planned.wheel))]
+  expect sweep_totals(Plan { ..planned, wheel, segment_turns: 3 }) == [sieve_total(asked)]
+}
+
+test "limits beside the fifth and sixth powers of primes, where the sweep's stages change" {
+  limit = each(13.pow(5), 17.pow(5), 29.pow(5), 13.pow(6), 17.pow(6)) + each(-1, 0, 1)
+  expect not total(limit, 1, 0, 1).is_zero()
+  expect not total(limit, 0, 3, 4).is_zero()
 }

@@ -6,15 +6,15 @@ import ./classes { Classes, Column }
 
 pub type Sign = plus | minus
 
-pub fn Sign.flipped(self) -> Sign {
-  if self is :plus { :minus } else { :plus }
-}
-
 // A number that a run of terms is multiplied by: its signed power, and its class.
 pub data Factor<h> { sign: Sign, weight: Wide<h>, column: Column }
 
-pub fn unit<h>(sign: Sign) -> Factor<h> {
+pub fn Factor.unit<h>(sign: Sign) -> Factor<h> {
   Factor { sign, weight: wide.of<h>(1), column: classes.column_of_one }
+}
+
+pub fn Factor.negated<h>(self) -> Factor<h> {
+  Factor { ..self, sign: if @sign is :plus { :minus } else { :plus } }
 }
 
 // For each sign it has one sum, if one class is wanted. Otherwise it has a sum for each pair of

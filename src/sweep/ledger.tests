@@ -17,7 +17,7 @@ test "products go to the product of their classes, with their signs" (
   b = right.map(total => wide.of<1>(total))
   var ledger = Ledger<2>(classes)
   ledger.enter_product(classes, Factor { sign: :plus, weight: wide.of<1>(5), column: 1 }, a, b)
-  ledger.enter_product(classes, unit<1>(:minus), a, a)
+  ledger.enter_product(classes, Factor.unit<1>(:plus).negated(), a, a)
   listed = remainders.filter(r => wanted is none or wanted == u64(r))
   expect ledger.balances(classes) == listed.map(r => big.Integer.from_int(expected[r]))
 }

@@ -1,5 +1,3 @@
-import big
-
 type SmallPower = Int where 0 <= it <= 3
 
 const segment = Segment { base: 300, top: 893 }

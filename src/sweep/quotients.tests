@@ -1,0 +1,20 @@
+type Small = Int where 1 <= it < 1_000_000_000
+
+fn expect_exact(divisor: Int, quotient: Int) {
+  var found = [u32(0)]
+  for dividend in [divisor * quotient - 1, divisor * quotient, divisor * quotient + divisor - 1] {
+    divide_by_each(dividend, [u32(divisor)], edit found)
+    expect found[0] == dividend / divisor
+  }
+}
+
+test "it divides exactly, on both sides of a multiple" (divisor: Small, quotient: Small) {
+  expect_exact(divisor, quotient)
+}
+
+test "dividends beside the largest that a float holds" {
+  divisor = each(9_007_201, 94_906_265, 94_906_267, 999_999_937)
+  expect_exact(divisor, largest_float_dividend / divisor + each(-1, 0, 1, 2))
+}
+
+test "a dividend may be too large for a Size" { expect_exact(72_057_595, 999_999_999) }

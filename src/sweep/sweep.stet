@@ -1,0 +1,404 @@
+// Totals the odd primes of one class, or of every class at once, where there aren't many classes.
+//
+// It has the quotients and the steps of ../sieve.stet. Leaving out powers and classes, S(v) is the
+// total of the survivors up to v, and dealing with the prime p takes S(v / p) from it. A large
+// quotient's total is only ever passed on to the limit's, with a sign that's known beforehand. So
+// instead of a row for each, there's one sum of them all:
+//
+//     the sum, over the survivors d up to the root, of sign(d) * S(limit / d)
+//
+// The sign is 1 or -1 as d has an even or an odd number of prime factors, and 0 if one is repeated.
+// Once every prime up to the root is dealt with, that's the total of 1 and the primes above the
+// root. Dealing with p takes from it the signed products p * d * x up to the limit, for survivors
+// d above root / p, which only needs the small quotients' totals. Three things make that quick:
+//
+// - Where x is above root / p too, d and x can be swapped. So the pairs of opposite signs cancel,
+//   and the rest are found from whichever is smaller, up to the square root of limit / p.
+// - That leaves the x that p divides or that have a repeated factor, which are called the extras,
+//   and those up to root / p, which pair with every d. Both are few.
+// - The small table is sieved a segment at a time, once for each sign, so it stays in the cache.
+import big
+import parallel
+import ../wide { Wide }
+import ../width { Limit }
+import ./classes { Classes, column_of_one }
+import ./factors { Code, Factors, Kind, all_survivors, batch_size, left_out, padding }
+import ./factors { select, survivors_of }
+import ./ledger { Factor, Ledger, Sign }
+import ./plan { Plan }
+import ./quotients
+import ./segment_totals { Segment, SegmentTotals }
+import ./survey { Survey, Survivors }
+import ./wheel { Wheel }
+
+// Dealing with one prime whose cube is at most the limit.
+data Stage<h> {
+  prime: Size,
+  quotient: Limit,  // limit / prime
+  floor: Size,      // every d is above this: root / prime, or the prime if that's larger
+  middle: Size,     // the quotient's square root
+  factor: Factor<h>,
+}
+
+type Sweep<h> {
+  plan: Plan,
+  classes: Classes,
+  factors: Factors,
+  survey: Survey<h>,
+  stages: List<Stage<h>>,
+  cube_root: Size,
+}
+
+// What a core works with as it sieves a span.
+type Desk<n, h> {
+  ledger: Ledger<n>,
+  totals: SegmentTotals<h>,
+  codes: List<Code>,
+  members: List<u32>,
+  batch: List<u32>,
+  values: List<u32>,
+}
+
+// Returns a total for the wanted class, or for each remainder that shares no factor with the
+// modulus.
+pub fn odd_prime_totals<n, h>(plan: Plan) -> List<big.Nat> {
+  classes = Classes(u64(plan.modulus), plan.wanted)
+  wheel = Wheel(plan.wheel, plan.wheel_turns())
+  factors = Factors(wheel, u64(plan.modulus), plan.largest_cofactor(), plan.root)
+  spans = plan.spans()
+  var found = survey.run<n, h>(plan, classes, factors, spans)
+  before_span = found.before_span.take()
+  cube_root = integer_cube_root(plan.limit)
+  stages = list_stages<h>(plan, classes, factors, cube_root)
+  sweep = Sweep { plan, classes, factors, survey: found, stages, cube_root }
+
+  var totals = sweep.outside_spans<n>()
+  ledger.add_balances(edit totals, sweep.survey.start)
+  for part in parallel.filled_by(spans.size, i => sweep.sieve_span<n>(spans[i], before_span[i])) {
+    ledger.add_balances(edit totals, part)
+  }
+
+  totals.map(total => if total.negative { panic("a total is negative") } else { total.magnitude })
+}
+
+fn integer_cube_root(value: Limit) -> Size {
+  var root = 0
+  for bit in reverse 0..20 {
+    if (root | (1 << bit)).pow(3) <= value { root |= 1 << bit }
+  }
+
+  root
+}
+
+fn list_stages<h>(
+  plan: Plan,
+  classes: Classes,
+  factors: Factors,
+  cube_root: Size,
+) -> List<Stage<h>> {
+  var stages = List<Stage<h>>(), batch = [u32(0); batch_size]
+  primes = survivors_of(:odd, factors.primes.size)
+  factors.each_batch(primes, plan.wheel.next_prime - 1, cube_root, edit batch, found => {
+    for prime in found {
+      weight = wide.small_power<h>(prime, plan.power)
+      stages.push(Stage {
+        prime,
+        quotient: plan.limit / prime,
+        floor: max(plan.root / prime, prime),
+        middle: (plan.limit / prime).isqrt(),
+        factor: Factor { sign: :plus, weight, column: classes.column_of(prime) },
+      })
+    }
+  })
+
+  stages
+}
+
+// An odd survivor's sign is -1, and what a stage finds is taken away.
+fn sign_for(kind: Kind) -> Sign {
+  if kind is :odd { :plus } else { :minus }
+}
+
+// How many stages read the small totals of a kind. An even d and an x are both above the prime's
+// square, so that's only while its fifth power is within the limit.
+fn Sweep.stage_count<h>(self, kind: Kind) -> Size {
+  if kind is :odd { return @stages.size }
+  @stages.partition_point(stage => stage.prime * stage.prime <= stage.middle)
+}
+
+// The row of `rows` for when `removed` primes have been dealt with.
+inline fn Sweep.row<h>(self, rows: [Wide<h>], removed: Size) -> [Wide<h>] {
+  rows.chunk(min(removed, rows.size / @plan.columns - 1), @plan.columns)
+}
+
+// The terms that don't depend on a lookup.
+fn Sweep.outside_spans<h, n>(self) -> List<big.Integer> {
+  var ledger = Ledger<n>(@classes)
+  (plus, minus) = (Factor.unit<h>(:plus), Factor.unit<h>(:minus))
+  for index in @stage_count(:even)..@survey.removed.size / @plan.columns {
+    evens = @row(@survey.up_to_root.even, index + 1)
+    ledger.enter_product(@classes, minus, @numbers_removed(index), evens)
+  }
+
+  // A prime above the cube root only pairs with the larger primes. `enter_late_primes` takes away
+  // the others.
+  primes = @survey.up_to_root.odd.last_items(@plan.columns)
+  var late_primes = copy primes
+  for stage in @stages {
+    edit total = late_primes[stage.factor.column]
+    total = total.minus(stage.factor.weight)
+  }
+
+  ledger.enter_product(@classes, plus, late_primes, primes)
+
+  // The sum has 1, and lacks the primes up to the root and those of the wheel.
+  one = @alone(1)
+  ledger.enter_product(@classes, minus, one, one)
+  ledger.enter_product(@classes, plus, one, primes)
+  for prime in @plan.wheel.primes() {
+    if prime <= @plan.limit and @plan.modulus % prime != 0 {
+      ledger.enter_product(@classes, plus, one, @alone(prime))
+    }
+  }
+
+  ledger.balances(@classes)
+}
+
+// A row of totals with just one number in it.
+fn Sweep.alone<h>(self, number: Size) -> List<Wide<h>> {
+  var totals = List.filled(@plan.columns, wide.of<h>(0))
+  totals[@classes.column_of(u64(number))] = wide.small_power<h>(u32(number), @plan.power)
+  totals
+}
+
+// The totals of the numbers up to the root whose least factor is a stage's prime. They're that
+// prime times each x up to root / prime.
+fn Sweep.numbers_removed<h>(self, index: Size) -> List<Wide<h>> {
+  var totals = @alone(@stages[index].prime)
+  if index * @plan.columns < @survey.removed.size {
+    for column, multiples in @survey.removed.chunk(index, @plan.columns) {
+      totals[column] = totals[column].plus(multiples)
+    }
+  }
+
+  totals
+}
+
+// `carried` has the totals up to the span's base.
+fn Sweep.sieve_span<h, n>(self, span: Segment, take carried: Survivors<h>) -> List<big.Integer> {
+  places = @plan.segment_places()
+  var desk = Desk {
+    ledger: Ledger<n>(@classes),
+    totals: SegmentTotals<h>(places, @plan.columns, @plan.power),
+    codes: List.filled(places + padding, left_out),
+    members: List.filled(places, u32(0)),
+    batch: List.filled(batch_size, u32(0)),
+    values: List.filled(batch_size, u32(0)),
+  }
+
+  @plan.each_segment(span, segment => {
+    count = @factors.wheel.count_up_to(segment.top - segment.base)
+    @factors.fill(segment.base, edit desk.codes[..count])
+    for kind in [Kind.even, :odd] {
+      @sieve_segment(segment, kind, edit carried.of(kind), edit desk)
+    }
+
+    @enter_late_primes(segment, edit desk)
+  })
+
+  desk.ledger.balances(@classes)
+}
+
+// Puts the segment's numbers that are left after `removed` primes in `desk.members`.
+fn Sweep.list_members<h, n>(
+  self,
+  segment: Segment,
+  kind: Kind,
+  removed: Size,
+  edit desk: Desk<n, h>,
+) -> Size {
+  numbers = @factors.wheel.numbers[..@factors.wheel.count_up_to(segment.top - segment.base)]
+  select(survivors_of(kind, removed), desk.codes, u32(segment.base), numbers, edit desk.members)
+}
+
+// Takes the segment's survivors of one kind through every stage.
+fn Sweep.sieve_segment<h, n>(
+  self,
+  segment: Segment,
+  kind: Kind,
+  edit carried: [Wide<h>],
+  edit desk: Desk<n, h>,
+) {
+  count = @list_members(segment, kind, 0, edit desk)
+  desk.totals.start(@factors.wheel, @classes, segment, desk.members[..count])
+  desk.totals.add_up(edit carried[..@plan.columns])
+  removals = carried.size / @plan.columns - 1
+  for index, stage in @stages[..@stage_count(kind)] {
+    if index < removals {
+      @remove_multiples(segment, kind, index, edit desk)
+      desk.totals.add_up(edit carried.chunk(index + 1, @plan.columns))
+    } else if index == removals {
+      desk.totals.flatten()
+    }
+
+    // From here on, every value that a stage reads is below the segment.
+    if stage.quotient < (segment.base + 1) * stage.floor { break }
+    @enter_pairs(segment, kind, index, edit desk)
+    @enter_extras(segment, kind, index, edit desk)
+    if segment.has(stage.floor) { @enter_floor(kind, index, edit desk) }
+  }
+}
+
+fn Sweep.remove_multiples<h, n>(
+  self,
+  segment: Segment,
+  kind: Kind,
+  index: Size,
+  edit desk: Desk<n, h>,
+) {
+  prime = @stages[index].prime
+  cofactors = survivors_of(if kind is :odd { :even } else { :odd }, index + 1)
+  low = max(prime, segment.base / prime)
+  @factors.each_batch(cofactors, low, segment.top / prime, edit desk.batch, found => {
+    desk.totals.remove(@factors.wheel, @classes, u32(prime), found)
+  })
+}
+
+// Enters the factor times each number times the totals up to quotient / number.
+simd fn Sweep.look_up<h, n>(
+  self,
+  totals: SegmentTotals<h>,
+  quotient: Limit,
+  factor: Factor<h>,
+  numbers: [u32],
+  edit values: [u32],
+  edit ledger: Ledger<n>,
+) {
+  quotients.divide_by_each(quotient, numbers, edit values[..numbers.size])
+  totals.enter_lookups(
+    @factors.wheel,
+    @classes,
+    factor,
+    numbers.size,
+    i => values[i],
+    i => wide.small_power<h>(numbers[i], @plan.power),
+    i => @classes.column_of(numbers[i]),
+    edit ledger,
+  )
+}
+
+// The pairs of one kind. With T for the totals, they come to twice the sum of d * T(quotient / d)
+// for d from the floor to the middle, less T(middle)^2, plus T(floor)^2.
+fn Sweep.enter_pairs<h, n>(self, segment: Segment, kind: Kind, index: Size, edit desk: Desk<n, h>) {
+  stage = @stages[index]
+  if stage.middle <= stage.floor or stage.middle > segment.top { return }
+  factor = Factor { ..stage.factor, sign: sign_for(kind) }
+  twice = Factor { ..factor, weight: factor.weight.plus(factor.weight) }
+  low = max(stage.floor, stage.quotient / (segment.top + 1))
+  high = min(stage.middle, stage.quotient / (segment.base + 1))
+  @factors.each_batch(survivors_of(kind, index + 1), low, high, edit desk.batch, found => {
+    @look_up(desk.totals, stage.quotient, twice, found, edit desk.values, edit desk.ledger)
+  })
+
+  if segment.has(stage.middle) {
+    at_middle = desk.totals.up_to(@factors.wheel, stage.middle)
+    desk.ledger.enter_product(@classes, factor.negated(), at_middle, at_middle)
+  }
+}
+
+// Each extra x pairs with T(quotient / x) - T(floor). This is the first part.
+fn Sweep.enter_extras<h, n>(
+  self,
+  segment: Segment,
+  kind: Kind,
+  index: Size,
+  edit desk: Desk<n, h>,
+) {
+  stage = @stages[index]
+  factor = Factor { ..stage.factor, sign: sign_for(kind) }
+  (low, high) = (stage.quotient / (segment.top + 1), stage.quotient / (segment.base + 1))
+  @each_extra(index, low, high, edit desk.batch, found => {
+    @look_up(desk.totals, stage.quotient, factor, found, edit desk.values, edit desk.ledger)
+  })
+}
+
+// Visits a stage's extras that are above `above` and at most `up_to`, a batch at a time.
+inline fn Sweep.each_extra<h>(
+  self,
+  index: Size,
+  above: Size,
+  up_to: Size,
+  edit batch: [u32],
+  visit: fn([u32]),
+) {
+  Stage { prime, quotient, floor, .. } = @stages[index]
+  (low, high) = (max(above, @plan.root / prime), min(up_to, quotient / (floor + 1)))
+  if low >= high { return }
+  selection = all_survivors(index + 1)
+  var power = prime
+  while power <= high {
+    if power > low { visit([u32(power)]) }
+    @factors.each_batch(selection, max(prime, low / power), high / power, edit batch, found => {
+      for edit number in found { number *= u32(power) }
+      visit(found)
+    })
+
+    power *= prime
+  }
+
+  if high <= prime * prime { return }
+  repeated = @survey.repeated
+  end = repeated.numbers.partition_point(number => number <= high)
+  for first in repeated.numbers.partition_point(number => number <= low)..end by batch_size {
+    numbers = repeated.numbers[first..min(first + batch_size, end)]
+    count = select(selection, repeated.codes[first..], 0, numbers, edit batch)
+    if count > 0 { visit(batch[..count]) }
+  }
+}
+
+// All the terms of a stage that have T(floor) in them.
+fn Sweep.enter_floor<h, n>(self, kind: Kind, index: Size, edit desk: Desk<n, h>) {
+  stage = @stages[index]
+  factor = Factor { ..stage.factor, sign: sign_for(kind) }
+  at_floor = desk.totals.up_to(@factors.wheel, stage.floor)
+  if stage.middle > stage.floor {
+    desk.ledger.enter_product(@classes, factor, at_floor, at_floor)
+  }
+
+  var extras = List.filled(@plan.columns, wide.of<h>(0))
+  @each_extra(index, 0, @plan.root, edit desk.batch, found => {
+    for number in found {
+      edit total = extras[@classes.column_of(number)]
+      total = total.plus(wide.small_power<h>(number, @plan.power))
+    }
+  })
+
+  desk.ledger.enter_product(@classes, factor.negated(), extras, at_floor)
+
+  // Each x up to root / prime pairs with every d.
+  var above_floor = copy @row(@survey.up_to_root.of(kind), index + 1)
+  for column, edit total in above_floor { total = total.minus(at_floor[column]) }
+  desk.ledger.enter_product(
+    @classes,
+    Factor.unit<h>(factor.sign),
+    @numbers_removed(index),
+    above_floor,
+  )
+}
+
+// Takes away each prime above the cube root times the primes up to it, which are all that the
+// segment's totals now have.
+simd fn Sweep.enter_late_primes<h, n>(self, segment: Segment, edit desk: Desk<n, h>) {
+  count = @list_members(segment, :odd, @factors.primes.size, edit desk)
+  primes = desk.members[desk.members[..count].partition_point(prime => prime <= @cube_root)..count]
+  desk.totals.enter_lookups(
+    @factors.wheel,
+    @classes,
+    Factor.unit<h>(:minus),
+    primes.size,
+    i => primes[i],
+    i => wide.small_power<h>(primes[i], @plan.power),
+    i => @classes.column_of(primes[i]),
+    edit desk.ledger,
+  )
+}
