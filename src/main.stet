@@ -1,6 +1,7 @@
 // prime-totals LIMIT [--power K] [--modulus M [--remainder R]] [--memory SIZE]
 import big
 import cli
+import cores
 import io
 import settings
 import system
@@ -41,7 +42,12 @@ fn number_between(label: Str, text: Str, low: Int, high: Int) -> Int {
 
 fn total_within(asked: Request, allowance: Int) -> big.Nat {
   memory.admit(asked, allowance)
+  limit_cores(totals.table_bytes(asked), allowance)
   totals.prime_total(asked)
+}
+
+fn limit_cores(tables: totals.TableBytes, allowance: Int) {
+  if memory.most_cores(tables, allowance) is some(count) { cores.at_most(count) }
 }
 
 // Prints a line for each remainder, and then the unrestricted total, which is worked out
@@ -49,7 +55,7 @@ fn total_within(asked: Request, allowance: Int) -> big.Nat {
 fn print_every_class(whole: Request, modulus: Modulus, allowance: Int) {
   // Refuse before the first line. No class needs more than the one that 1 is in.
   of_one = Request { ..whole, class: Class { remainder: 1 % modulus, modulus } }
-  is_larger = totals.table_bytes(of_one) > totals.table_bytes(whole)
+  is_larger = memory.bytes_needed(of_one) > memory.bytes_needed(whole)
   memory.admit(if is_larger { of_one } else { whole }, allowance)
 
   var sum = big.Nat.zero()

@@ -44,7 +44,7 @@ test "a request that won't fit is refused with an amount that's enough" with sce
     expect run_command("1e6 --memory 16M") == CommandResult { exit_code: 1, stderr: refusal }
     expect_output("1e6 --memory 17M", "78498\n")
     expect run_command("1e6 --memory 100").stderr.contains("the allowance is 100 bytes")
-    expect run_command("1e18").stderr.contains("the allowance is 1024 MiB")
+    expect run_command("1e18 -r 1 -m 1e9").stderr.contains("the allowance is 1024 MiB")
     expect_invalid("1e6 --memory lots", "--memory has to be a size")
   })
 }
@@ -59,11 +59,12 @@ test "a modulus alone lists every class, and their sum" with scenarios {
 
 test "a list is refused before its first line, with what its largest part needs" with scenarios {
   with_tool(() => {
-    // The unrestricted total needs the most with a small modulus, and a class with a large one.
-    for (list, largest) in [("1e16 -m 3", "1e16"), ("1e16 -m 1e9", "1e16 -m 1e9 -r 1")] {
-      refused = run_command(list)
+    // The unrestricted total needs the most with the smallest modulus, and a class with a large
+    // one.
+    for (list, largest) in [("1e16 -m 2", "1e16"), ("1e16 -m 1e9", "1e16 -m 1e9 -r 1")] {
+      refused = run_command("{list} --memory 20M")
       expect refused.exit_code == 1 and refused.stdout == ""
-      expect refused == run_command(largest)
+      expect refused == run_command("{largest} --memory 20M")
     }
   })
 }

@@ -1,6 +1,6 @@
 // Decides, before any table is made, whether a request fits in the memory that the user allows.
 import ./request { Request }
-import ./totals
+import ./totals { TableBytes }
 
 const mebibyte = 1 << 20
 
@@ -11,7 +11,25 @@ const overhead_bytes = 16 * mebibyte
 // The allowance is in bytes.
 pub data Refusal { needed_mebibytes: Int, allowance: Int }
 
-fn bytes_needed(request: Request) -> Int { overhead_bytes + totals.table_bytes(request) }
+// The need covers this many cores, whatever the machine has. Any more have to fit in what's spare.
+const counted_cores = 4
+
+fn bytes_for(tables: TableBytes) -> Int {
+  overhead_bytes + tables.shared + counted_cores * tables.per_core
+}
+
+pub fn bytes_needed(request: Request) -> Int { bytes_for(totals.table_bytes(request)) }
+
+// How many cores can work on these tables within the allowance. It's none if any number can.
+pub fn most_cores(tables: TableBytes, allowance: Int) -> Int? {
+  require bytes_for(tables) <= allowance
+  claim if result is some(count) {
+    count >= 1 and overhead_bytes + tables.shared + count * tables.per_core <= allowance
+  }
+
+  if tables.per_core == 0 { return none }
+  (allowance - overhead_bytes - tables.shared) / tables.per_core
+}
 
 pub fn admit(request: Request, allowance: Int) {
   claim fails == (bytes_needed(request) > allowance)

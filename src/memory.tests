@@ -1,20 +1,42 @@
 import ./request { Class, unrestricted }
+import ./sieve
 import ./width { max_limit, max_power }
 
 fn table_bytes(limit: Int, power: Int, class: Class) -> Int {
   bytes_needed(Request { limit, power, class }) - overhead_bytes
 }
 
-test "a hundred times the limit takes ten times the memory" {
-  small = table_bytes(10_000_000_000_000, 1, unrestricted)
-  large = table_bytes(1_000_000_000_000_000, 1, unrestricted)
+fn sieve_bytes(limit: Int, power: Int, class: Class) -> Int {
+  sieve.bytes_needed(
+    Request { limit, power, class },
+    width.choose(limit, power, sieve.most_repeats),
+  )
+}
+
+test "a hundred times the limit takes ten times the memory in the sieve" {
+  small = sieve_bytes(10_000_000_000_000, 1, unrestricted)
+  large = sieve_bytes(1_000_000_000_000_000, 1, unrestricted)
   expect 999 * small < 100 * large < 1001 * small
 }
 
-test "no modulus takes twice what the unrestricted total does" (modulus: request.Modulus) {
-  limit = 100_000_000
+test "a hundred times the limit takes more memory in the sweep, but at most ten times" {
+  limit = Int(10).pow(each(12..=16))
+  small = table_bytes(limit, 1, unrestricted)
+  expect small < table_bytes(100 * limit, 1, unrestricted) <= 10 * small
+}
+
+test "no modulus takes twice what the sieve's unrestricted total does" (modulus: request.Modulus) {
   class = Class { remainder: 1 % modulus, modulus }
-  expect table_bytes(limit, 3, class) < 2 * table_bytes(limit, 3, unrestricted)
+  expect sieve_bytes(100_000_000, 3, class) < 2 * sieve_bytes(100_000_000, 3, unrestricted)
+  limit = 1_000_000_000_000
+  expect table_bytes(limit, 3, class) < 2 * sieve_bytes(limit, 3, unrestricted)
+}
+
+test "more cores are used just when the allowance has room for them" {
+  tables = TableBytes { shared: 1000, per_core: 100 }
+  expect most_cores(tables, bytes_for(tables)) == counted_cores
+  expect most_cores(tables, bytes_for(tables) + 199) == counted_cores + 1
+  expect most_cores(TableBytes { shared: 1000 }, 1 << 30) is none
 }
 
 test "a class with at most one prime needs no tables" {

@@ -1,5 +1,5 @@
-// Answers a request: deals with the primes that the sieve leaves out, and runs it at the right
-// width.
+// Answers a request: deals with the primes that sieving leaves out, and runs the sweep at the right
+// width, or the sieve if there are too many classes for that.
 import big
 import ./request { Request }
 import ./sieve
@@ -12,10 +12,18 @@ pub fn prime_total(request: Request) -> big.Nat {
   contribution(request, 2).add(odd_prime_total(request))
 }
 
-// The size of the tables that `prime_total` would make.
-pub fn table_bytes(request: Request) -> Size {
-  if not needs_sieve(request) { return 0 }
-  sieve.bytes_needed(request, width.choose(request.limit, request.power, sieve.most_repeats))
+// The size of the tables that a total is worked out with.
+pub data TableBytes { shared: Size, per_core: Size = 0 }
+
+pub fn table_bytes(request: Request) -> TableBytes {
+  if not needs_sieve(request) { return TableBytes { shared: 0 } }
+  if plan_for(request) is some(planned) { return sweep_bytes(planned) }
+  chosen = width.choose(request.limit, request.power, sieve.most_repeats)
+  TableBytes { shared: sieve.bytes_needed(request, chosen) }
+}
+
+fn sweep_bytes(planned: Plan) -> TableBytes {
+  TableBytes { shared: planned.shared_bytes(), per_core: planned.bytes_per_core() }
 }
 
 fn needs_sieve(request: Request) -> Bool {

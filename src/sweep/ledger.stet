@@ -27,6 +27,10 @@ pub fn Ledger.new<n>(classes: Classes) -> Ledger<n> {
   Ledger { sums: List.filled(2 * columns * columns, wide.of<n>(0)), columns }
 }
 
+pub fn bytes_needed(wanted_columns: Size, words: Size) -> Int {
+  16 * words * wanted_columns * wanted_columns
+}
+
 // Where one class is wanted.
 pub inline fn Ledger.enter<n>(edit self, sign: Sign, amount: Wide<n>) {
   @sums[Int(sign)] = @sums[Int(sign)].plus(amount)

@@ -1,6 +1,7 @@
 // The sizes of everything in a sweep, worked out from the request before any table is made.
 import ../width { Limit, Power, Width }
 import ./factors
+import ./ledger
 import ./segment_totals { Segment }
 import ./wheel { WheelSize }
 import ./wheel_sums
@@ -82,7 +83,7 @@ pub fn Plan.wheel_turns(self) -> Size {
 pub fn Plan.largest_cofactor(self) -> Size { (@limit / @wheel.next_prime).isqrt() }
 
 // At least the number of primes up to `value`, which is below 1.26 * value / ln(value).
-pub fn most_primes(value: Size) -> Size { 2 * value / max(value.bit_width() - 1, 1) }
+fn most_primes(value: Size) -> Size { 2 * value / max(value.bit_width() - 1, 1) }
 
 // What a span keeps from one pass to the next: a row for each kind and each prime that's removed.
 fn Plan.span_bytes(self) -> Size {
@@ -107,4 +108,41 @@ pub inline fn Plan.each_segment(self, span: Segment, visit: fn(Segment)) {
   for base in span.base..span.top by length {
     visit(Segment { base, top: min(base + length, span.top) })
   }
+}
+
+pub fn Plan.cube_root(self) -> Size {
+  var root = 0
+  for bit in reverse 0..20 {
+    if (root | (1 << bit)).pow(3) <= @limit { root |= 1 << bit }
+  }
+
+  root
+}
+
+pub fn Plan.most_stages(self) -> Size { most_primes(@cube_root()) }
+
+fn Plan.wanted_columns(self) -> Size {
+  if @wanted is none { @columns } else { 1 }
+}
+
+// The size of the tables that the cores share.
+pub fn Plan.shared_bytes(self) -> Size {
+  balance_bytes = 64 + 8 * @width.words
+  repeated = (@root / @wheel.turn + 1) * @wheel.turn_places * @wheel.repeated_per_mille / 1000
+  wheel.bytes_needed(@wheel, @wheel_turns())
+    + 2 * @columns * @columns
+    + factors.bytes_needed(@wheel, @largest_cofactor())
+    + wheel_sums.bytes_needed(@wheel, @modulus, @columns, @power, @width.words)
+    + (@spans().size + 2) * (@span_bytes() + @wanted_columns() * balance_bytes)
+    + 2 * 6 * repeated  // They're listed by span, and then joined.
+    + @most_stages() * (48 + 8 * @width.half_words)
+}
+
+// The size of the tables that each core has to itself.
+pub fn Plan.bytes_per_core(self) -> Size {
+  ledger.bytes_needed(@wanted_columns(), @width.words)
+    + segment_totals.bytes_needed(@segment_places(), @columns, @width.half_words)
+    + 6 * @segment_places()
+    + 8 * factors.batch_size
+    + @span_bytes()
 }

@@ -148,5 +148,7 @@ simd fn survey_span<n, h>(
     }
   })
 
+  repeated.numbers.shrink_to_fit()
+  repeated.codes.shrink_to_fit()
   Part { start: start.balances(classes), by_rank, repeated }
 }

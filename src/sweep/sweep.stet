@@ -68,7 +68,7 @@ pub fn odd_prime_totals<n, h>(plan: Plan) -> List<big.Nat> {
   spans = plan.spans()
   var found = survey.run<n, h>(plan, classes, factors, spans)
   before_span = found.before_span.take()
-  cube_root = integer_cube_root(plan.limit)
+  cube_root = plan.cube_root()
   stages = list_stages<h>(plan, classes, factors, cube_root)
   sweep = Sweep { plan, classes, factors, survey: found, stages, cube_root }
 
@@ -81,15 +81,6 @@ pub fn odd_prime_totals<n, h>(plan: Plan) -> List<big.Nat> {
   totals.map(total => if total.negative { panic("a total is negative") } else { total.magnitude })
 }
 
-fn integer_cube_root(value: Limit) -> Size {
-  var root = 0
-  for bit in reverse 0..20 {
-    if (root | (1 << bit)).pow(3) <= value { root |= 1 << bit }
-  }
-
-  root
-}
-
 fn list_stages<h>(
   plan: Plan,
   classes: Classes,
@@ -97,6 +88,7 @@ fn list_stages<h>(
   cube_root: Size,
 ) -> List<Stage<h>> {
   var stages = List<Stage<h>>(), batch = [u32(0); batch_size]
+  stages.reserve_exact(plan.most_stages())
   primes = survivors_of(:odd, factors.primes.size)
   factors.each_batch(primes, plan.wheel.next_prime - 1, cube_root, edit batch, found => {
     for prime in found {
@@ -326,8 +318,8 @@ fn Sweep.enter_extras<h, n>(
 inline fn Sweep.each_extra<h>(
   self,
   index: Size,
-  above: Size,
-  up_to: Size,
+  above: Int,
+  up_to: Int,
   edit batch: [u32],
   visit: fn([u32]),
 ) {

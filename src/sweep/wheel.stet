@@ -3,13 +3,14 @@
 // place 0.
 import ../reciprocal { Divider }
 
-// A turn is the product of the primes below `next_prime`, and has `turn_places` of the numbers.
-pub table WheelSize | turn: Size | turn_places: Size | next_prime: Size {
-  primes_to_11      | 2310       | 480               | 13
-  primes_to_7       | 210        | 48                | 11
-  primes_to_5       | 30         | 8                 | 7
-  primes_to_3       | 6          | 2                 | 5
-  primes_to_2       | 2          | 1                 | 3
+// A turn is the product of the primes below `next_prime`, and has `turn_places` of the numbers. Up
+// to any limit, a square divides about `repeated_per_mille` of them or fewer.
+pub table WheelSize | turn: Size | turn_places: Size | next_prime: Size | repeated_per_mille: Size {
+  primes_to_11      | 2310       | 480               | 13               | 23
+  primes_to_7       | 210        | 48                | 11               | 31
+  primes_to_5       | 30         | 8                 | 7                | 52
+  primes_to_3       | 6          | 2                 | 5                | 92
+  primes_to_2       | 2          | 1                 | 3                | 203
 }
 
 pub fn WheelSize.primes(self) -> List<Int> { [2, 3, 5, 7, 11].filter(prime => prime < @next_prime) }
@@ -22,6 +23,10 @@ pub type Wheel {
   pub readonly numbers: List<u32>,
   // For x in those turns, at (x - 1) / 2: the place of the last number up to x.
   pub readonly places: List<u16>,
+}
+
+pub fn bytes_needed(size: WheelSize, turns: Size) -> Int {
+  turns * (4 * size.turn_places + size.turn)
 }
 
 pub fn Wheel.new(size: WheelSize, turns: Size) -> Wheel {
