@@ -7,7 +7,7 @@ import settings
 import system
 import ./memory
 import ./notation
-import ./request { Class, Modulus, Request }
+import ./request { Class, Listing, Modulus, Request }
 import ./totals
 import ./width { Limit, Power }
 
@@ -52,26 +52,38 @@ fn limit_cores(tables: totals.TableBytes, allowance: Int) {
 
 // Prints a line for each remainder, and then the unrestricted total, which is worked out
 // separately.
-fn print_every_class(whole: Request, modulus: Modulus, allowance: Int) {
-  // Refuse before the first line. No class needs more than the one that 1 is in.
-  of_one = Request { ..whole, class: Class { remainder: 1 % modulus, modulus } }
-  is_larger = memory.bytes_needed(of_one) > memory.bytes_needed(whole)
-  memory.admit(if is_larger { of_one } else { whole }, allowance)
+fn print_every_class(listing: Listing, allowance: Int) {
+  memory.admit_list(listing, allowance)  // before the first line
+  limit_cores(totals.listing_bytes(listing), allowance)
+  at_once = if totals.listing_plan(listing) is none {
+    none
+  } else {
+    some(totals.class_totals(listing))
+  }
 
   var sum = big.Nat.zero()
-  for remainder in 0..modulus {
-    total = total_within(Request { ..whole, class: Class { remainder, modulus } }, allowance)
+  for remainder in 0..listing.modulus {
+    total = if at_once is some(all) {
+      all[remainder]
+    } else {
+      total_within(listing.of_class(remainder), allowance)
+    }
+
     Console.print("{remainder} {total}")
     sum = sum.add(total)
   }
 
-  if sum != total_within(whole, allowance) { panic("the classes don't add up to the whole") }
+  if sum != total_within(listing.whole(), allowance) {
+    panic("the classes don't add up to the whole")
+  }
+
   Console.print("all {sum}")
 }
 
 fn run(options: Options) {
   // No table is made for a request that wasn't found to fit.
   claim before totals.prime_total(started) { memory.admit(request: started) returned _ }
+  claim before totals.class_totals(started) { memory.admit_list(listing: started) returned _ }
 
   limit: Limit = number_between("LIMIT", options.limit, 0, width.max_limit)
   whole = Request { limit, power: options.power, class: request.unrestricted }
@@ -89,7 +101,7 @@ fn run(options: Options) {
     class = Class { remainder: number_between("--remainder", text, 0, modulus - 1), modulus }
     Console.print("{total_within(Request { ..whole, class }, allowance)}")
   } else {
-    print_every_class(whole, modulus, allowance)
+    print_every_class(Listing { limit, power: options.power, modulus }, allowance)
   }
 }
 

@@ -54,6 +54,7 @@ test "a modulus alone lists every class, and their sum" with scenarios {
     expect_output("100 -m 4", "0 0\n1 11\n2 1\n3 13\nall 25\n")
     expect_output("10 -m 3 -p 2", "0 9\n1 49\n2 29\nall 87\n")
     expect_output("10 -m 1", "0 4\nall 4\n")
+    expect_output("1e6 -m 6", "0 0\n1 39231\n2 1\n3 1\n4 0\n5 39265\nall 78498\n")
   })
 }
 
@@ -66,5 +67,14 @@ test "a list is refused before its first line, with what its largest part needs"
       expect refused.exit_code == 1 and refused.stdout == ""
       expect refused == run_command("{largest} --memory 20M")
     }
+  })
+}
+
+test "a list of every class at once is refused with an amount that's enough" with scenarios {
+  with_tool(() => {
+    refused = run_command("1e8 -m 101 --memory 17M")
+    expect refused.exit_code == 1 and refused.stdout == ""
+    (_, some(amount)) = refused.stderr.trim().cut_last(' ') else panic("it ends with the amount")
+    expect run_command("1e8 -m 101 --memory {amount}").stdout.ends_with("all 5761455\n")
   })
 }

@@ -1,5 +1,5 @@
 // Decides, before any table is made, whether a request fits in the memory that the user allows.
-import ./request { Request }
+import ./request { Listing, Request }
 import ./totals { TableBytes }
 
 const mebibyte = 1 << 20
@@ -18,7 +18,7 @@ fn bytes_for(tables: TableBytes) -> Int {
   overhead_bytes + tables.shared + counted_cores * tables.per_core
 }
 
-pub fn bytes_needed(request: Request) -> Int { bytes_for(totals.table_bytes(request)) }
+fn bytes_needed(request: Request) -> Int { bytes_for(totals.table_bytes(request)) }
 
 // How many cores can work on these tables within the allowance. It's none if any number can.
 pub fn most_cores(tables: TableBytes, allowance: Int) -> Int? {
@@ -39,7 +39,24 @@ pub fn admit(request: Request, allowance: Int) {
     (needed_mebibytes - 1) * mebibyte < bytes_needed(request) <= needed_mebibytes * mebibyte
   }
 
-  needed = bytes_needed(request)
+  refuse_above(allowance, bytes_needed(request))
+}
+
+// A list also works out the unrestricted total, once it's done with the classes' tables.
+fn list_bytes_needed(listing: Listing) -> Int {
+  max(bytes_for(totals.listing_bytes(listing)), bytes_needed(listing.whole()))
+}
+
+pub fn admit_list(listing: Listing, allowance: Int) {
+  claim fails == (list_bytes_needed(listing) > allowance)
+  claim if fails Refusal { needed_mebibytes, .. } {
+    (needed_mebibytes - 1) * mebibyte < list_bytes_needed(listing) <= needed_mebibytes * mebibyte
+  }
+
+  refuse_above(allowance, list_bytes_needed(listing))
+}
+
+inline fn refuse_above(allowance: Int, needed: Int) {
   if needed > allowance {
     fail Refusal { needed_mebibytes: needed.ceil_div(mebibyte), allowance }
   }

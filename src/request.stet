@@ -10,6 +10,17 @@ pub const unrestricted = Class { remainder: 0, modulus: 1 }
 
 pub data Request { limit: Limit, power: Power, class: Class }
 
+// The totals of every class of a modulus.
+pub data Listing { limit: Limit, power: Power, modulus: Modulus }
+
+pub fn Listing.of_class(self, remainder: Int) -> Request {
+  Request { limit: @limit, power: @power, class: Class { remainder, modulus: @modulus } }
+}
+
+pub fn Listing.whole(self) -> Request {
+  Request { limit: @limit, power: @power, class: unrestricted }
+}
+
 pub fn Class.has(self, number: Int) -> Bool { number % @modulus == @remainder }
 
 // The factor that all of the class's members share. If it isn't 1, no other member can be prime.

@@ -1,8 +1,9 @@
 // Answers a request: deals with the primes that sieving leaves out, and runs the sweep at the right
 // width, or the sieve if there are too many classes for that.
 import big
-import ./request { Request }
+import ./request { Listing, Request }
 import ./sieve
+import ./sweep/classes
 import ./sweep/plan { Plan }
 import ./sweep/sweep
 import ./width { Width }
@@ -10,6 +11,25 @@ import ./width { Width }
 pub fn prime_total(request: Request) -> big.Nat {
   if not needs_sieve(request) { return contribution(request, request.class.common_factor()) }
   contribution(request, 2).add(odd_prime_total(request))
+}
+
+// Returns none if there are too many classes to work them all out at once.
+pub fn listing_plan(listing: Listing) -> Plan? {
+  plan.make(listing.limit, listing.power, listing.of_class(0).class.even_modulus(), none)
+}
+
+// The total of each class, by its remainder.
+pub fn class_totals(listing: Listing) -> List<big.Nat> {
+  planned =
+    listing_plan(listing) else panic("a listing with no plan is worked out a class at a time")
+  odd_totals = sweep_totals(planned)
+  remainders = classes.coprime_remainders(u64(planned.modulus))
+  List.filled_by(listing.modulus, remainder => {
+    request = listing.of_class(remainder)
+    if not needs_sieve(request) { return contribution(request, request.class.common_factor()) }
+    column = remainders.partition_point(other => other < request.class.odd_remainder())
+    contribution(request, 2).add(odd_totals[column])
+  })
 }
 
 // The size of the tables that a total is worked out with.
@@ -20,6 +40,12 @@ pub fn table_bytes(request: Request) -> TableBytes {
   if plan_for(request) is some(planned) { return sweep_bytes(planned) }
   chosen = width.choose(request.limit, request.power, sieve.most_repeats)
   TableBytes { shared: sieve.bytes_needed(request, chosen) }
+}
+
+// A class at a time, none needs more than the one that 1 is in.
+pub fn listing_bytes(listing: Listing) -> TableBytes {
+  listing_plan(listing).map(planned => sweep_bytes(planned))
+    else table_bytes(listing.of_class(1 % listing.modulus))
 }
 
 fn sweep_bytes(planned: Plan) -> TableBytes {

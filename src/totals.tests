@@ -187,3 +187,25 @@ test "limits beside the fifth and sixth powers of primes, where the sweep's stag
   expect not total(limit, 1, 0, 1).is_zero()
   expect not total(limit, 0, 3, 4).is_zero()
 }
+
+type ListedModulus = Int where 1 <= it <= 110
+
+test "a list of every class at once matches a list of primes" (
+  limit: SmallLimit,
+  power: Power,
+  modulus: ListedModulus,
+) {
+  listing = Listing { limit, power, modulus }
+  if listing_plan(listing) is none { return }
+  primes = primes_up_to(limit)
+  expected = List.filled_by(modulus, remainder => plain_total(primes, power, remainder, modulus))
+  expect class_totals(listing) == expected
+}
+
+test "a list of every class at once matches the sieve, where both signs have stages" {
+  (power, modulus) = each((0, 1), (0, 2), (0, 37), (1, 10), (3, 17), (8, 12))
+  listing = Listing { limit: 30_000_000, power, modulus }
+  for remainder, found in class_totals(listing) {
+    expect found == total(listing.limit, power, remainder, modulus)
+  }
+}

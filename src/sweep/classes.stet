@@ -16,23 +16,24 @@ pub type Classes {
   pub readonly partners: List<Column>?,
 }
 
+// The remainder of each column.
+pub fn coprime_remainders(modulus: u64) -> List<u64> {
+  List.filled_by(Int(modulus / 2), half => u64(2 * half + 1)).filter(odd => odd.gcd(modulus) == 1)
+}
+
 // With no `wanted` remainder, every class is.
 pub fn Classes.new(modulus: u64, wanted: u64?) -> Classes {
   require modulus >= 2, modulus % 2 == 0
 
   var classes = Classes {
     modulus: Divider(modulus),
-    remainders: [],
+    remainders: coprime_remainders(modulus),
     columns: List.filled(Int(modulus / 2), column_of_one),
     products: [],
     partners: none,
   }
 
-  for remainder in u64(1)..modulus by 2 {
-    if remainder.gcd(modulus) != 1 { continue }
-    classes.columns[Int(remainder / 2)] = u16(classes.remainders.size)
-    classes.remainders.push(remainder)
-  }
+  for column, remainder in classes.remainders { classes.columns[Int(remainder / 2)] = u16(column) }
 
   var products = List<Column>()
   products.reserve_exact(classes.count() * classes.count())

@@ -1,5 +1,6 @@
 // The sizes of everything in a sweep, worked out from the request before any table is made.
 import ../width { Limit, Power, Width }
+import ./classes
 import ./factors
 import ./ledger
 import ./segment_totals { Segment }
@@ -37,7 +38,7 @@ pub fn make(limit: Limit, power: Power, modulus: u64, wanted: u64?) -> Plan? {
   require modulus >= 2, modulus % 2 == 0
 
   if modulus > largest_modulus { return none }
-  columns = List.filled_by(Int(modulus), r => u64(r)).count(r => r.gcd(modulus) == 1)
+  columns = classes.coprime_remainders(modulus).size
   if wanted is not none and columns > most_columns_for_one_class { return none }
 
   root = limit.isqrt()
