@@ -1,0 +1,44 @@
+import big
+
+fn joined(sums: [i128], bits: PieceBits) -> big.Integer {
+  var total = big.Integer.from_int(0)
+  for sum in reverse sums { total = total.shl(bits).add(big.Integer.from_i128(sum)) }
+  total
+}
+
+fn expect_exact(numbers: [u32], value: u64, power: Power, bits: PieceBits) {
+  rows = count(numbers.last() else 0, power, bits)
+  var powers = Powers(numbers.size, rows, power, bits)
+  powers.fill(numbers, rows)
+  var values = List.filled_by(numbers.size, i => value ^ u64(i)), expected = big.Integer.from_int(0)
+  for i, number in numbers {
+    expected =
+      expected.add(big.Integer.from_int(number).pow(power).mul(big.Integer.from_i128(values[i])))
+  }
+
+  values.grow_to(padded(numbers.size), 0)
+  var sums = List.filled(rows, i128(0))
+  add_products(powers.weights(0, rows), values, edit sums)
+  expect joined(sums, bits) == expected
+}
+
+test "a sum of powers times values is exact" (
+  numbers: List<u32>,
+  value: u64,
+  power: Power,
+  terms: u32,
+) {
+  expect_exact(numbers.first_items(batch_size).sorted(), value, power, bits_for(terms))
+}
+
+test "a whole batch of the largest pieces and values" {
+  numbers = List.filled(batch_size, u32((1 << most_bits) - 1))
+  expect_exact(numbers, u64.max_value(), each(0, 1, 16), most_bits)
+}
+
+test "a limb is two pieces" {
+  var powers = Powers(2, 4, 3, 4)
+  powers.fill([u32(5), 21], 4)
+  weights = powers.weights(0, 4)
+  expect weights.limb(0, 1) == 9261 % 256 and weights.limb(1, 1) == 9261 / 256
+}
