@@ -107,11 +107,32 @@ pub inline fn Wide.times_plus<n>(self, factor: u64, other: Wide<n>) -> Wide<n> {
   Wide { words }
 }
 
-pub inline fn widen<n, a>(value: Wide<a>) -> Wide<n> {
-  require a <= n
+pub inline fn of_i128<n>(value: i128) -> Wide<n> {
+  require value >= 0
 
   var words = [u64(0); n]
-  for i in 0..a { words[i] = value.words[i] }
+  if n == 1 {
+    words[0] = u64(value)
+  } else {
+    (words[0], words[min(n, 2) - 1]) = (u64.wrap(value), u64(value >> 64))
+  }
+
+  Wide { words }
+}
+
+pub inline fn Wide.to_word<n>(self) -> u64 {
+  if self != of<n>(@words[0]) { panic("a number doesn't fit in a word") }
+  @words[0]
+}
+
+pub inline fn Wide.shifted_down<n>(self, bits: Int) -> Wide<n> {
+  require 0 < bits < 64
+
+  var words = @words
+  for i in 0..n {
+    words[i] = (words[i] >> bits) | (if i + 1 < n { words[i + 1] <<% (64 - bits) } else { 0 })
+  }
+
   Wide { words }
 }
 

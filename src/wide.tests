@@ -70,7 +70,7 @@ test "a sum with a product is exact, or panics if it doesn't fit" (
   exact = total.to_nat().add(a.to_nat().mul(b.to_nat()))
   expect outcome(() => total.plus_product(a, b)) == if_it_fits(exact, 4)
   expect outcome(() => total.plus_product(b, a)) == if_it_fits(exact, 4)
-  expect outcome(() => widen<7, 4>(total).plus_product(a, b)) == exact
+  expect outcome(() => of<7>(0).plus_product(a, b)) == a.to_nat().mul(b.to_nat())
 }
 
 test "a step of Horner's rule is exact, or panics if it doesn't fit" (
@@ -87,4 +87,13 @@ test "a small base's power is exact, or panics if it doesn't fit" (base: u32) {
   exponent: Size = each(0, 1, 2, 5, 8, 16)
   exact = big.Nat.from_u64(base).pow(exponent)
   expect outcome(() => small_power<4>(base, exponent)) == if_it_fits(exact, 4)
+}
+
+test "shifting down and narrowing are exact, or panic if it doesn't fit" (words: [Word; 2]) {
+  (a, bits) = (number(words), each(1, 44, 63))
+  expect a.shifted_down(bits).to_nat() == a.to_nat().shr(bits)
+  expect outcome(() => of<1>(a.to_word())) == if_it_fits(a.to_nat(), 1)
+  signed = a.to_nat().to_integer().to_i128() else return
+  expect of_i128<3>(signed).to_nat() == a.to_nat()
+  expect outcome(() => of_i128<1>(signed)) == if_it_fits(a.to_nat(), 1)
 }

@@ -12,8 +12,8 @@ pub type Classes {
   pub readonly remainders: List<u64>,  // by column
   columns: List<Column>,               // at half of each odd remainder
   products: List<Column>,
-  // If only one class is wanted, the column whose product with each column is that class.
-  pub readonly partners: List<Column>?,
+  ratios: List<Column>,
+  pub readonly wanted: List<Column>,
 }
 
 // The remainder of each column.
@@ -30,22 +30,27 @@ pub fn Classes.new(modulus: u64, wanted: u64?) -> Classes {
     remainders: coprime_remainders(modulus),
     columns: List.filled(Int(modulus / 2), column_of_one),
     products: [],
-    partners: none,
+    ratios: [],
+    wanted: [],
   }
 
   for column, remainder in classes.remainders { classes.columns[Int(remainder / 2)] = u16(column) }
 
-  var products = List<Column>()
-  products.reserve_exact(classes.count() * classes.count())
-  for left in classes.remainders {
-    for right in classes.remainders { products.push(classes.column_of(left * right)) }
+  count = classes.count()
+  var products = List.filled(count * count, column_of_one), ratios = copy products
+  for left, remainder in classes.remainders {
+    for right, other in classes.remainders {
+      product = classes.column_of(remainder * other)
+      products[left * count + right] = product
+      ratios[product * count + left] = u16(right)
+    }
   }
 
-  classes.products = products
-  if wanted is some(remainder) {
-    classes.partners = classes.remainders.map(
-      left => classes.column_of(remainder * reciprocal.inverse(left, modulus))
-    )
+  (classes.products, classes.ratios) = (products, ratios)
+  classes.wanted = if wanted is some(remainder) {
+    [classes.column_of(remainder)]
+  } else {
+    List.filled_by(count, column => u16(column))
   }
 
   classes
@@ -58,7 +63,18 @@ pub inline fn Classes.column_of(self, number: u64) -> Column {
   @columns[Int((number - @modulus.divide(number) * @modulus.divisor) >> 1)]
 }
 
+pub simd fn Classes.columns_of(self, numbers: [u32], edit columns: [Column]) {
+  require columns.size == numbers.size
+
+  for i, number in numbers { columns[i] = @column_of(number) }
+}
+
 // The product of `column` with each column.
 pub inline fn Classes.products_of(self, column: Column) -> [Column] {
   @products.chunk(column, @count())
+}
+
+// What each column has to be multiplied by to give `column`.
+pub inline fn Classes.ratios_of(self, column: Column) -> [Column] {
+  @ratios.chunk(column, @count())
 }

@@ -6,7 +6,8 @@ test "columns multiply as their classes do" (half: HalfModulus, pick: u8) {
   wanted = coprime[pick % coprime.size]
   classes = Classes(modulus, wanted)
   expect classes.remainders == coprime
-  partners = classes.partners else panic("a class is wanted")
+  expect classes.wanted.map(column => coprime[column]) == [wanted]
+  partners = classes.ratios_of(classes.wanted[0])
   for column, left in coprime {
     expect classes.column_of(left + 7 * modulus) == column
     expect left * coprime[partners[column]] % modulus == wanted
@@ -15,6 +16,4 @@ test "columns multiply as their classes do" (half: HalfModulus, pick: u8) {
   }
 }
 
-test "where every class is wanted, a column has no one partner" {
-  expect Classes(10, none).partners is none
-}
+test "with no remainder, every class is wanted" { expect Classes(10, none).wanted == [0, 1, 2, 3] }

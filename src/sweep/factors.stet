@@ -2,6 +2,7 @@
 // it, and whether it has an even or an odd number of prime factors, which is its sign.
 import masks
 import ../reciprocal { Divider }
+import ./pieces { batch_size }
 import ./wheel { Wheel }
 
 // A number is `repeated` if a square divides it.
@@ -67,8 +68,6 @@ pub simd fn select(
 
   count
 }
-
-pub const batch_size = 1024
 
 pub type Factors {
   pub readonly wheel: Wheel,

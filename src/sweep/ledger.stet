@@ -2,7 +2,9 @@
 // summed apart, so that every sum is of positive numbers and can check its carry.
 import big
 import ../wide { Wide }
+import ../width { Power }
 import ./classes { Classes, Column }
+import ./plane
 
 pub type Sign = plus | minus
 
@@ -17,28 +19,47 @@ pub fn Factor.negated<h>(self) -> Factor<h> {
   Factor { ..self, sign: if @sign is :plus { :minus } else { :plus } }
 }
 
-// For each sign it has one sum, if one class is wanted. Otherwise it has a sum for each pair of
-// columns, which goes to their product only at the end. That lets a whole row of totals be added as
-// it lies.
-pub type Ledger<n> { sums: List<Wide<n>>, columns: Size }
-
-pub fn Ledger.new<n>(classes: Classes) -> Ledger<n> {
-  columns = if classes.partners is none { classes.count() } else { 1 }
-  Ledger { sums: List.filled(2 * columns * columns, wide.of<n>(0)), columns }
+// It has a sum for each sign and each class that's wanted.
+//
+// Counts for many classes go to tallies first. Those have a row for each column that a row of
+// counts can be multiplied by, so that the counts are added as they lie, and sorted out only at the
+// end.
+pub type Ledger<n> {
+  sums: List<Wide<n>>,
+  tallies: List<u64>,  // for each sign, what counts once and then what counts twice
+  stride: Size,
 }
 
-pub fn bytes_needed(wanted_columns: Size, words: Size) -> Int {
-  16 * words * wanted_columns * wanted_columns
+fn tally_size(wanted: Size, power: Power) -> Size {
+  if power == 0 and wanted > 4 { wanted * plane.stride_for(wanted) } else { 0 }
 }
 
-// Where one class is wanted.
-pub inline fn Ledger.enter<n>(edit self, sign: Sign, amount: Wide<n>) {
-  @sums[Int(sign)] = @sums[Int(sign)].plus(amount)
+pub fn Ledger.new<n>(classes: Classes, power: Power) -> Ledger<n> {
+  wanted = classes.wanted.size
+  Ledger {
+    sums: List.filled(2 * wanted, wide.of<n>(0)),
+    tallies: List.filled(4 * tally_size(wanted, power), u64(0)),
+    stride: plane.stride_for(wanted),
+  }
 }
 
-// Where every class is wanted: the sums for a row of totals that's multiplied by `column`.
-pub inline fn Ledger.row<n>(self, sign: Sign, column: Column) -> edit [Wide<n>] {
-  @sums.chunk(Int(sign) * @columns + column, @columns)
+pub fn bytes_needed(wanted: Size, power: Power, words: Size) -> Int {
+  16 * words * wanted + 32 * tally_size(wanted, power)
+}
+
+// `wanted` is an index in the classes' list of that name. The factor's column isn't looked at.
+pub inline fn Ledger.enter<n, h>(edit self, wanted: Size, factor: Factor<h>, amount: Wide<n>) {
+  at = 2 * wanted + Int(factor.sign)
+  @sums[at] = @sums[at].plus_product(factor.weight, amount)
+}
+
+pub inline fn Ledger.has_tallies<n>(self) -> Bool { not @tallies.is_empty() }
+
+// The tallies for a factor whose weight is 1 or 2.
+pub inline fn Ledger.tallies<n, h>(self, factor: Factor<h>) -> edit [u64] {
+  require 1 <= factor.weight.words[0] <= 2
+
+  @tallies.chunk(2 * Int(factor.sign) + Int(factor.weight.to_word()) - 1, @tallies.size / 4)
 }
 
 // Enters the product of two rows of totals. It's quicker if `left` has many zeros.
@@ -50,37 +71,56 @@ pub simd fn Ledger.enter_product<n, h>(
   right: [Wide<h>],
 ) {
   products = classes.products_of(factor.column)
-  for column, total in left {
-    if total == wide.of<h>(0) { continue }
-    weight = wide.product<n, h, h>(factor.weight, total)
-    if classes.partners is some(partners) {
-      @enter(factor.sign, wide.product<n, h, n>(right[partners[products[column]]], weight))
-    } else {
-      for at, edit sum in @row(factor.sign, products[column]) {
-        sum = sum.plus_product(weight, right[at])
-      }
+  if @has_tallies() {
+    counts = right.map(total => u32(total.to_word()))
+    stride = @stride
+    edit tallies = @tallies(factor)
+    for column, total in left {
+      times = u32(total.to_word())
+      if times == 0 { continue }
+      edit row = tallies.chunk(products[column], stride)[..counts.size]
+      for at in 0..counts.size { row[at] += u64(times) * counts[at] }
     }
+
+    return
+  }
+
+  for at, wanted in classes.wanted {
+    partners = classes.ratios_of(wanted)
+    var sum = wide.of<n>(0)
+    for column, total in left {
+      if total == wide.of<h>(0) { continue }
+      sum = sum.plus_product(total, right[partners[products[column]]])
+    }
+
+    @enter(at, factor, sum)
   }
 }
 
 // The balance of each class that's wanted.
-pub fn Ledger.balances<n>(self, classes: Classes) -> List<big.Integer> {
-  added = @by_class(classes, :plus)
-  taken = @by_class(classes, :minus)
-  List.filled_by(
-    @columns,
-    at => added[at].to_nat().to_integer().sub(taken[at].to_nat().to_integer()),
-  )
-}
-
-fn Ledger.by_class<n>(self, classes: Classes, sign: Sign) -> List<Wide<n>> {
-  var totals = List.filled(@columns, wide.of<n>(0))
-  for column in 0..@columns {
-    products = classes.products_of(u16(column))
-    for at, sum in @row(sign, u16(column)) { totals[products[at]] = totals[products[at]].plus(sum) }
+pub fn Ledger.balances<n>(take self, classes: Classes) -> List<big.Integer> {
+  if @has_tallies() {
+    for sign in Sign.all {
+      for times in u64(1)..=2 {
+        factor = Factor { ..Factor.unit<1>(sign), weight: wide.of<1>(times) }
+        for at, count in @by_product(classes, @tallies(factor)) {
+          @enter(at, factor, wide.of<n>(count))
+        }
+      }
+    }
   }
 
-  totals
+  @sums.chunks(2).map(pair => pair[0].to_nat().to_integer().sub(pair[1].to_nat().to_integer()))
+}
+
+fn Ledger.by_product<n>(self, classes: Classes, tallies: [u64]) -> List<u64> {
+  var counts = List.filled(classes.count(), u64(0))
+  for column in 0..counts.size {
+    row = tallies.chunk(column, @stride)
+    for at, product in classes.products_of(u16(column)) { counts[product] += row[at] }
+  }
+
+  counts
 }
 
 pub fn add_balances(edit totals: [big.Integer], more: [big.Integer]) {

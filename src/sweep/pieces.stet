@@ -24,12 +24,6 @@ pub inline fn count(largest: u32, power: Power, bits: PieceBits) -> Size {
 // numbers.
 pub data Weights { pieces: [Piece], stride: Size, rows: Size, bits: PieceBits }
 
-// Two pieces of one number's power, as one number.
-pub inline fn Weights.limb(self, limb: Size, i: Size) -> u64 {
-  low = 2 * limb * @stride + i
-  @pieces[low] + (u64(@pieces[low + @stride]) << @bits)
-}
-
 pub type Powers {
   power: Power,
   bits: PieceBits,
@@ -58,6 +52,11 @@ pub fn bytes_needed(most_numbers: Size, most_rows: Size) -> Int {
 // The first `rows` pieces of the numbers from index `first` on.
 pub inline fn Powers.weights(self, first: Size, rows: Size) -> Weights {
   Weights { pieces: @pieces[first..], stride: @stride, rows, bits: @bits }
+}
+
+// Two rows of pieces, the lower first, for the first `size` numbers.
+pub inline fn Powers.limb(self, limb: Size, size: Size) -> ([Piece], [Piece]) {
+  (@pieces[2 * limb * @stride..][..size], @pieces[(2 * limb + 1) * @stride..][..size])
 }
 
 // Works out `rows` pieces of the powers of ascending numbers.

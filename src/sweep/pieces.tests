@@ -39,6 +39,6 @@ test "a whole batch of the largest pieces and values" {
 test "a limb is two pieces" {
   var powers = Powers(2, 4, 3, 4)
   powers.fill([u32(5), 21], 4)
-  weights = powers.weights(0, 4)
-  expect weights.limb(0, 1) == 9261 % 256 and weights.limb(1, 1) == 9261 / 256
+  (low, high) = powers.limb(1, 2)
+  expect low == [0, 0x4] and high == [0, 0x2]  // 5^3 is 0x7d, and 21^3 is 0x242d.
 }

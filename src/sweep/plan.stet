@@ -3,7 +3,9 @@ import ../width { Limit, Power, Width }
 import ./classes
 import ./factors
 import ./ledger
-import ./segment_totals { Segment }
+import ./pieces { PieceBits, batch_size }
+import ./plane
+import ./segment_totals { Segment, Shape }
 import ./wheel { WheelSize }
 import ./wheel_sums
 
@@ -44,7 +46,7 @@ pub fn make(limit: Limit, power: Power, modulus: u64, wanted: u64?) -> Plan? {
   root = limit.isqrt()
   chosen = width.choose(limit, power, most_repeats * Int(wheel_sums.scale(power)))
   size = try choose_wheel(limit, power, Int(modulus), columns, chosen)
-  turn_bytes = 8 * chosen.half_words * columns * size.turn_places
+  turn_bytes = 8 * limbs(root, power, size) * plane.stride_for(columns) * size.turn_places
   Plan {
     limit,
     root,
@@ -74,10 +76,29 @@ fn choose_wheel(
   })
 }
 
+// A plane's total has a term for each place up to the root, and one for what it was given to carry.
+fn piece_bits(root: Size, size: WheelSize) -> PieceBits {
+  pieces.bits_for(u32((root / size.turn + 1) * size.turn_places + 1))
+}
+
+fn limbs(root: Size, power: Power, size: WheelSize) -> Size {
+  pieces.count(u32(root), power, piece_bits(root, size)).ceil_div(2)
+}
+
+pub fn Plan.shape(self) -> Shape {
+  Shape {
+    most_places: @segment_places(),
+    columns: @columns,
+    power: @power,
+    bits: piece_bits(@root, @wheel),
+    limbs: limbs(@root, @power, @wheel),
+  }
+}
+
 pub fn Plan.segment_places(self) -> Size { @segment_turns * @wheel.turn_places }
 
 pub fn Plan.wheel_turns(self) -> Size {
-  max(@segment_turns, factors.batch_size.ceil_div(@wheel.turn_places)) + 1
+  max(@segment_turns, batch_size.ceil_div(@wheel.turn_places)) + 1
 }
 
 // The largest number whose code is read more than once: the smaller of two cofactors of a prime.
@@ -87,9 +108,9 @@ pub fn Plan.largest_cofactor(self) -> Size { (@limit / @wheel.next_prime).isqrt(
 fn most_primes(value: Size) -> Size { 2 * value / max(value.bit_width() - 1, 1) }
 
 // What a span keeps from one pass to the next: a row for each kind and each prime that's removed.
-fn Plan.span_bytes(self) -> Size {
-  8 * @width.half_words * @columns * 2 * (most_primes(@root.isqrt()) + 1)
-}
+fn Plan.span_rows(self) -> Size { 2 * (most_primes(@root.isqrt()) + 1) }
+
+fn Plan.span_bytes(self) -> Size { 8 * @width.half_words * @columns * @span_rows() }
 
 // Cuts the small quotients into runs for the cores to take. They grow like the cubes, since most
 // lookups are of the lowest.
@@ -131,7 +152,7 @@ pub fn Plan.shared_bytes(self) -> Size {
   balance_bytes = 64 + 8 * @width.words
   repeated = (@root / @wheel.turn + 1) * @wheel.turn_places * @wheel.repeated_per_mille / 1000
   wheel.bytes_needed(@wheel, @wheel_turns())
-    + 2 * @columns * @columns
+    + 4 * @columns * @columns
     + factors.bytes_needed(@wheel, @largest_cofactor())
     + wheel_sums.bytes_needed(@wheel, @modulus, @columns, @power, @width.words)
     + (@spans().size + 2) * (@span_bytes() + @wanted_columns() * balance_bytes)
@@ -141,9 +162,10 @@ pub fn Plan.shared_bytes(self) -> Size {
 
 // The size of the tables that each core has to itself.
 pub fn Plan.bytes_per_core(self) -> Size {
-  ledger.bytes_needed(@wanted_columns(), @width.words)
-    + segment_totals.bytes_needed(@segment_places(), @columns, @width.half_words)
+  ledger.bytes_needed(@wanted_columns(), @power, @width.words)
+    + @shape().bytes_needed()
     + 6 * @segment_places()
-    + 8 * factors.batch_size
+    + 4 * batch_size
     + @span_bytes()
+    + 8 * @shape().row_size() * @span_rows()
 }

@@ -1,25 +1,27 @@
-// Divides one number by a batch of others, each of which is used too seldom to earn a reciprocal.
+// Finds where quotients are in a segment, a batch at a time. Each answer is what `half_of` gives
+// for the quotient.
 import ../width { Limit }
+import ./segment_totals { Segment }
+
+// A float is clamped as it's converted, but only to a half that's far outside any segment, where
+// looking it up panics.
+const far = 1 << 30
 
 // Up to here a float holds the dividend exactly. A quotient that isn't whole is then too far below
 // the next whole number to be rounded up to it.
 const largest_float_dividend = 1 << 53
 
-pub simd fn divide_by_each(dividend: Limit, divisors: [u32], edit quotients: [u32]) {
-  require quotients.size == divisors.size
+// For divisors that are each used too seldom to earn a reciprocal.
+pub simd fn divide_by_each(dividend: Limit, divisors: [u32], segment: Segment, edit halves: [i32]) {
+  require halves.size == divisors.size
 
   if dividend > largest_float_dividend {
-    for i, divisor in divisors { quotients[i] = u32(dividend / divisor) }
+    for i, divisor in divisors { halves[i] = i32(segment.half_of(dividend / divisor)) }
     return
   }
 
-  // A quotient that's too large for the conversion is caught after the loop, which can then be
-  // vectorized.
-  var largest: u32 = 0
+  first = F64(segment.base + 1)
   for i, divisor in divisors {
-    quotients[i] = u32((F64(dividend) / F64(divisor)).to_int_clamped(0, 1 << 30))
-    largest = max(largest, quotients[i])
+    halves[i] = i32((F64(dividend) / F64(divisor) - first).to_int_clamped(-far, far)) >> 1
   }
-
-  if largest == 1 << 30 { panic("a small quotient is at most the limit's square root") }
 }

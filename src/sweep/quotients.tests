@@ -1,10 +1,15 @@
 type Small = Int where 1 <= it < 1_000_000_000
 
 fn expect_exact(divisor: Int, quotient: Int) {
-  var found = [u32(0)]
+  var found = [i32(0)]
   for dividend in [divisor * quotient - 1, divisor * quotient, divisor * quotient + divisor - 1] {
-    divide_by_each(dividend, [u32(divisor)], edit found)
-    expect found[0] == dividend / divisor
+    // One of these bases puts the quotient and the number before it in different halves.
+    for base in [max(quotient - 1002, 0), max(quotient - 3, 0)] {
+      segment = Segment { base, top: base + 2000 }
+      if not segment.has(dividend / divisor) { continue }
+      divide_by_each(dividend, [u32(divisor)], segment, edit found)
+      expect found[0] == segment.half_of(dividend / divisor)
+    }
   }
 }
 

@@ -1,172 +1,220 @@
 // A segment of the table of small quotients: for each value in it and each class, the total of the
-// powers of one kind of survivor up to that value. A row has the classes of one place on the wheel.
+// powers of one kind of survivor up to that value.
 //
-// The rows are cut into blocks, and a total is kept in two parts, so that removing a number only
-// changes the rest of its own block.
+// A power is cut into limbs of two pieces, and each limb is totalled in a plane of its own. The
+// limbs are short enough that no plane's total outgrows a word, so nothing has to be carried.
 import ../wide { Wide }
 import ../width { Power }
 import ./classes { Classes, Column }
 import ./ledger { Factor, Ledger }
+import ./pieces { PieceBits, Powers, Weights, batch_size }
+import ./plane { Plane, Spots }
 import ./wheel { Wheel }
-
-const block_shift = 5
-const block_rows = 1 << block_shift
 
 // The values above `base`, which is a multiple of the wheel's turn, and up to `top`.
 pub data Segment { base: Size, top: Size }
 
 pub fn Segment.has(self, value: Int) -> Bool { @base < value <= @top }
 
-pub type SegmentTotals<h> {
-  power: Power,
-  columns: Size,
-  base: Size = 0,
-  blocks: Size = 0,
-  is_flat: Bool = false,        // whether `within_block` has whole totals
-  within_block: List<Wide<h>>,  // from the block's start through each row
-  // The first is also each block's last row, but reading it from there would miss the cache.
-  in_block: List<Wide<h>>,
-  before_block: List<Wide<h>>,
+// The index of a value in the wheel's `places`.
+pub inline fn Segment.half_of(self, value: Int) -> Int { (value - @base - 1) >> 1 }
+
+pub data Shape { most_places: Size, columns: Size, power: Power, bits: PieceBits, limbs: Size }
+  where power > 0 or limbs == 1
+
+pub fn Shape.row_size(self) -> Size { @limbs * plane.stride_for(@columns) }
+
+pub fn Shape.bytes_needed(self) -> Int {
+  @limbs * plane.bytes_needed(@most_places, @columns)
+    + pieces.bytes_needed(batch_size, 2 * @limbs)
+    + 14 * batch_size
 }
 
-pub fn SegmentTotals.new<h>(most_places: Size, columns: Size, power: Power) -> SegmentTotals<h> {
-  blocks = most_places.ceil_div(block_rows)
+// Cuts rows of whole totals into rows that `add_up` takes.
+pub fn Shape.split<h>(self, totals: [Wide<h>]) -> List<u64> {
+  stride = plane.stride_for(@columns)
+  var limbs = List.filled(totals.size / @columns * @row_size(), u64(0))
+  for row, whole in totals.chunks(@columns).list() {
+    for column, total in whole {
+      var rest = total
+      for limb in 0..@limbs - 1 {
+        limbs[(row * @limbs + limb) * stride + column] = rest.words[0] & ((1 << (2 * @bits)) - 1)
+        rest = rest.shifted_down(2 * @bits)
+      }
+
+      limbs[(row * @limbs + @limbs - 1) * stride + column] = rest.to_word()
+    }
+  }
+
+  limbs
+}
+
+pub type SegmentTotals {
+  shape: Shape,
+  pub readonly segment: Segment = Segment { base: 0, top: 0 },
+  planes: List<Plane>,
+  // The rest is room for a batch.
+  powers: Powers,
+  halves: List<i32>,
+  columns: List<Column>,
+  values: List<u64>,
+  sums: List<i128>,
+}
+
+pub fn SegmentTotals.new(shape: Shape) -> SegmentTotals {
   SegmentTotals {
-    power,
-    columns,
-    within_block: List.filled(blocks * block_rows * columns, wide.of<h>(0)),
-    in_block: List.filled(blocks * columns, wide.of<h>(0)),
-    before_block: List.filled(blocks * columns, wide.of<h>(0)),
+    shape,
+    planes: List.filled_by(shape.limbs, _ => Plane(shape.most_places, shape.columns)),
+    powers: Powers(batch_size, 2 * shape.limbs, shape.power, shape.bits),
+    halves: List.filled(batch_size, i32(0)),
+    columns: List.filled(batch_size, classes.column_of_one),
+    values: List.filled(batch_size, u64(0)),
+    sums: List.filled(4 * shape.limbs, i128(0)),
   }
 }
 
-pub fn bytes_needed(most_places: Size, columns: Size, words: Size) -> Int {
-  8 * words * columns * most_places.ceil_div(block_rows) * (block_rows + 2)
+// Finds the columns and the powers of a batch of ascending numbers.
+inline fn SegmentTotals.weigh(edit self, classes: Classes, numbers: [u32], rows: Size) {
+  if @shape.columns > 1 { classes.columns_of(numbers, edit @columns[..numbers.size]) }
+  @powers.fill(numbers, rows)
 }
 
-inline fn SegmentTotals.place_of<h>(self, wheel: Wheel, value: Int) -> Size {
-  wheel.places[(value - @base - 1) >> 1]
+inline fn SegmentTotals.locate(edit self, numbers: [u32]) {
+  first = i32(@segment.base + 1)
+  edit halves = @halves[..numbers.size]
+  for i, number in numbers { halves[i] = (i32(number) - first) >> 1 }
 }
 
-// Starts a segment with just these numbers. Call `add_up` before reading it.
-pub simd fn SegmentTotals.start<h>(
+// Starts a segment with just these ascending numbers. Call `add_up` before reading it.
+pub simd fn SegmentTotals.start(
   edit self,
   wheel: Wheel,
   classes: Classes,
   segment: Segment,
   numbers: [u32],
 ) {
-  (@base, @is_flat) = (segment.base, false)
-  @blocks = @place_of(wheel, segment.top) / block_rows + 1
-  columns = @columns
-  @within_block[..@blocks * block_rows * columns].fill(wide.of<h>(0))
-  for number in numbers {
-    at = @place_of(wheel, number) * columns + classes.column_of(number)
-    @within_block[at] = wide.small_power<h>(number, @power)
+  @segment = segment
+  for edit one in @planes {
+    one.clear(Int(wheel.places[segment.half_of(segment.top)]) + 1)
   }
 
-  for block in 0..@blocks {
-    edit rows = @within_block.chunk(block, block_rows * columns)
-    for at in columns..rows.size { rows[at] = rows[at].plus(rows[at - columns]) }
-    @in_block.chunk(block, columns).copy_from(rows[rows.size - columns..])
+  for batch in numbers.chunks(batch_size) {
+    @locate(batch)
+    @weigh(classes, batch, 2 * @planes.size)
+    spots = Spots { places: wheel.places, halves: @halves[..batch.size], columns: @columns }
+    for limb, edit one in @planes {
+      (low, high) = @powers.limb(limb, batch.size)
+      bits = @shape.bits
+      one.put(spots, i => low[i] + (u64(high[i]) << bits))
+    }
   }
+
+  for edit one in @planes { one.accumulate() }
 }
 
-// Takes out `prime` times each cofactor. Call `add_up` before reading the totals again.
-pub simd fn SegmentTotals.remove<h>(
-  edit self,
-  wheel: Wheel,
-  classes: Classes,
-  prime: u32,
-  cofactors: [u32],
-) {
-  require not @is_flat
-
-  columns = @columns
-  for cofactor in cofactors {
-    number = prime * cofactor
-    place = @place_of(wheel, number)
-    column = classes.column_of(number)
-    block = place >> block_shift
-    term = wide.small_power<h>(number, @power)
-    for at in place * columns + column..(block + 1) * block_rows * columns by columns {
-      @within_block[at] = @within_block[at].minus(term)
-    }
-
-    edit total = @in_block[block * columns + column]
-    total = total.minus(term)
+// Takes out a batch of ascending numbers. Call `add_up` before reading the totals again.
+pub simd fn SegmentTotals.remove(edit self, wheel: Wheel, classes: Classes, batch: [u32]) {
+  @locate(batch)
+  @weigh(classes, batch, 2 * @planes.size)
+  spots = Spots { places: wheel.places, halves: @halves[..batch.size], columns: @columns }
+  for limb, edit one in @planes {
+    (low, high) = @powers.limb(limb, batch.size)
+    bits = @shape.bits
+    one.take_out(spots, i => low[i] + (u64(high[i]) << bits))
   }
 }
 
 // `carried` comes in as the totals up to the segment's base, and leaves as those up to its top.
-pub simd fn SegmentTotals.add_up<h>(edit self, edit carried: [Wide<h>]) {
-  require carried.size == @columns
-
-  for block in 0..@blocks {
-    @before_block.chunk(block, @columns).copy_from(carried)
-    for column, total in @in_block.chunk(block, @columns) {
-      carried[column] = carried[column].plus(total)
-    }
-  }
+pub fn SegmentTotals.add_up(edit self, edit carried: [u64]) {
+  stride = plane.stride_for(@shape.columns)
+  for limb, edit one in @planes { one.add_up(edit carried.chunk(limb, stride)) }
 }
 
-// Joins the two parts of each total, which makes reading quicker. Nothing can be removed after it.
-pub simd fn SegmentTotals.flatten<h>(edit self) {
-  require not @is_flat
-
-  for place in 0..@blocks * block_rows {
-    before = @before_block.chunk(place >> block_shift, @columns)
-    for column, edit total in @within_block.chunk(place, @columns) {
-      total = total.plus(before[column])
-    }
-  }
-
-  @is_flat = true
-}
-
-inline fn SegmentTotals.at<h>(self, place: Size, column: Size) -> Wide<h> {
-  within = @within_block[place * @columns + column]
-  if @is_flat { return within }
-  within.plus(@before_block[(place >> block_shift) * @columns + column])
+// Makes reading quicker. Nothing can be removed after it.
+pub fn SegmentTotals.flatten(edit self) {
+  for edit one in @planes { one.flatten() }
 }
 
 // The total of each class, up to a value in the segment.
 pub fn SegmentTotals.up_to<h>(self, wheel: Wheel, value: Size) -> List<Wide<h>> {
-  place = @place_of(wheel, value)
-  List.filled_by(@columns, column => @at(place, column))
+  place = wheel.places[@segment.half_of(value)]
+  List.filled_by(@shape.columns, column => {
+    var total = wide.of<h>(0)
+    for one in reverse @planes {
+      total = total.times_plus(1 << (2 * @shape.bits), wide.of<h>(one.at(place, column)))
+    }
+
+    total
+  })
 }
 
-// The hot loop. For each of `count` numbers, it enters the factor times that number's weight times
-// the totals up to its value.
-pub inline fn SegmentTotals.enter_lookups<h, n>(
-  self,
+// For each of a batch of ascending numbers, enters the factor times the number's power times the
+// totals up to a value. `find_halves` says where those values are.
+pub inline fn SegmentTotals.look_up<n, h>(
+  edit self,
   wheel: Wheel,
   classes: Classes,
   factor: Factor<h>,
-  count: Size,
-  value: fn(Int) -> Int,
-  weight: fn(Int) -> Wide<h>,
-  column: fn(Int) -> Column,
+  batch: [u32],
+  edit ledger: Ledger<n>,
+  find_halves: fn(edit [i32]),
+) {
+  find_halves(edit @halves[..batch.size])
+  rows = pieces.count(batch.last() else 0, @shape.power, @shape.bits)
+  if @shape.columns > 1 { classes.columns_of(batch, edit @columns[..batch.size]) }
+  if @shape.power > 0 { @powers.fill(batch, rows) }
+  spots = Spots { places: wheel.places, halves: @halves[..batch.size], columns: @columns }
+  enter(
+    @planes,
+    @shape.power,
+    classes,
+    factor,
+    spots,
+    @powers.weights(0, rows),
+    edit @values,
+    edit @sums,
+    edit ledger,
+  )
+}
+
+simd fn enter<n, h>(
+  planes: [Plane],
+  power: Power,
+  classes: Classes,
+  factor: Factor<h>,
+  spots: Spots,
+  weights: Weights,
+  edit values: [u64],
+  edit sums: [i128],
   edit ledger: Ledger<n>,
 ) {
-  products = classes.products_of(factor.column)
-  partners = classes.partners else {
-    for i in 0..count {
-      place = @place_of(wheel, value(i))
-      both = wide.product<n, h, h>(factor.weight, weight(i))
-      for at, edit sum in ledger.row(factor.sign, products[column(i)]) {
-        sum = sum.plus_product(both, @at(place, at))
-      }
-    }
-
+  if ledger.has_tallies() {
+    planes[0].tally(spots, classes.products_of(factor.column), edit ledger.tallies(factor))
     return
   }
 
-  var sum = wide.of<n>(0)
-  for i in 0..count {
-    total = @at(@place_of(wheel, value(i)), partners[products[column(i)]])
-    sum = sum.plus_product(weight(i), total)
-  }
+  count = spots.halves.size
+  for at, wanted in classes.wanted {
+    partners = classes.ratios_of(classes.ratios_of(wanted)[factor.column])
+    if power == 0 {
+      ledger.enter(at, factor, wide.of<n>(planes[0].sum(spots, partners)))
+      continue
+    }
 
-  ledger.enter(factor.sign, wide.product<n, h, n>(factor.weight, sum))
+    // The sums go up a piece at a time, and each plane is two pieces above the last.
+    edit by_piece = sums[..2 * (planes.size - 1) + weights.rows]
+    by_piece.fill(0)
+    values[count..pieces.padded(count)].fill(0)
+    for limb, one in planes {
+      one.gather(spots, partners, edit values[..count])
+      pieces.add_products(weights, values[..pieces.padded(count)], edit by_piece[2 * limb..])
+    }
+
+    var total = wide.of<n>(0)
+    for sum in reverse by_piece {
+      total = total.times_plus(1 << weights.bits, wide.of_i128<n>(sum))
+    }
+
+    ledger.enter(at, factor, total)
+  }
 }

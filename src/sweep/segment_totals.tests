@@ -16,39 +16,45 @@ test "each total is that of the numbers still in, and a lookup enters it" (power
   wheel = Wheel(:primes_to_5, 20)
   classes = Classes(modulus, wanted)
   var left = wheel.numbers.map(n => n + 300).filter(n => n <= 893 and u64(n).gcd(modulus) == 1)
-  var totals = SegmentTotals<1>(wheel.numbers.size, classes.count(), power)
+  shape = Shape {
+    most_places: wheel.numbers.size,
+    columns: classes.count(),
+    power,
+    bits: 5,
+    limbs: power + 1,
+  }
+
+  var totals = SegmentTotals(shape)
   totals.start(wheel, classes, segment, left)
   for prime in [u32(7), 13] {
-    totals.remove(wheel, classes, prime, left.filter(n => n % prime == 0).map(n => n / prime))
+    totals.remove(wheel, classes, left.filter(n => n % prime == 0))
     left.retain(n => n % prime != 0)
   }
 
-  var carried = List.filled(classes.count(), wide.of<1>(1000))
+  var carried = shape.split(List.filled(classes.count(), wide.of<1>(1000)))
   totals.add_up(edit carried)
-  expect carried == totals_of(left, classes, power, segment.top)
+  var joined = List.filled(classes.count(), u64(0))
+  for limb in reverse carried.chunks(carried.size / shape.limbs).list() {
+    for column, edit total in joined { total = 1024 * total + limb[column] }
+  }
+
+  expect joined.map(total => wide.of<1>(total)) == totals_of(left, classes, power, segment.top)
   if each(false, true) { totals.flatten() }
 
   values = [301, 306, 307, 419, 420, 421, 600, 893]
   numbers: List<u32> = [7, 13, 17, 19, 23, 29, 31, 37]
-  factor = Factor { sign: :minus, weight: wide.of<1>(u64(3)), column: classes.column_of(3) }
-  var expected = Ledger<2>(classes), entered = Ledger<2>(classes)
+  factor = Factor { sign: :minus, weight: wide.of<1>(2), column: classes.column_of(3) }
+  var expected = Ledger<2>(classes, power), entered = Ledger<2>(classes, power)
   for i, value in values {
-    expect totals.up_to(wheel, value) == totals_of(left, classes, power, value)
+    expect totals.up_to<1>(wheel, value) == totals_of(left, classes, power, value)
     var alone = List.filled(classes.count(), wide.of<1>(0))
     alone[classes.column_of(numbers[i])] = wide.small_power<1>(numbers[i], power)
-    expected.enter_product(classes, factor, alone, totals.up_to(wheel, value))
+    expected.enter_product(classes, factor, alone, totals.up_to<1>(wheel, value))
   }
 
-  totals.enter_lookups(
-    wheel,
-    classes,
-    factor,
-    values.size,
-    i => values[i],
-    i => wide.small_power<1>(numbers[i], power),
-    i => classes.column_of(numbers[i]),
-    edit entered,
-  )
+  totals.look_up(wheel, classes, factor, numbers, edit entered, (edit halves) => {
+    for i, value in values { halves[i] = i32(segment.half_of(value)) }
+  })
 
   expect entered.balances(classes) == expected.balances(classes)
 }

@@ -49,7 +49,7 @@ pub fn run<n, h>(plan: Plan, classes: Classes, factors: Factors, spans: [Segment
   var parts =
     parallel.map(spans.reversed(), span => survey_span<n, h>(plan, classes, factors, sums, span))
   var survey = Survey<h> {
-    start: Ledger<n>(classes).balances(classes),
+    start: classes.wanted.map(_ => big.Integer.from_int(0)),
     before_span: [],
     up_to_root: no_survivors<h>(plan, factors),
     removed: List.filled(removals(plan, factors, :even) * plan.columns, wide.of<h>(0)),
@@ -116,7 +116,7 @@ simd fn survey_span<n, h>(
   sums: WheelSums<n>,
   span: Segment,
 ) -> Part<h> {
-  var start = Ledger<n>(classes), by_rank = no_survivors<h>(plan, factors)
+  var start = Ledger<n>(classes, plan.power), by_rank = no_survivors<h>(plan, factors)
   var repeated = Repeated { numbers: [], codes: [] }
   var buffer = List.filled(plan.segment_places(), left_out)
   last_odd_row = removals(plan, factors, :odd)

@@ -22,9 +22,10 @@ import parallel
 import ../wide { Wide }
 import ../width { Limit }
 import ./classes { Classes, column_of_one }
-import ./factors { Code, Factors, Kind, all_survivors, batch_size, left_out, padding }
+import ./factors { Code, Factors, Kind, all_survivors, left_out, padding }
 import ./factors { select, survivors_of }
 import ./ledger { Factor, Ledger, Sign }
+import ./pieces { batch_size }
 import ./plan { Plan }
 import ./quotients
 import ./segment_totals { Segment, SegmentTotals }
@@ -50,13 +51,12 @@ type Sweep<h> {
 }
 
 // What a core works with as it sieves a span.
-type Desk<n, h> {
+type Desk<n> {
   ledger: Ledger<n>,
-  totals: SegmentTotals<h>,
+  totals: SegmentTotals,
   codes: List<Code>,
   members: List<u32>,
   batch: List<u32>,
-  values: List<u32>,
 }
 
 // Returns a total for the wanted class, or for each remainder that shares no factor with the
@@ -125,7 +125,7 @@ inline fn Sweep.row<h>(self, rows: [Wide<h>], removed: Size) -> [Wide<h>] {
 
 // The terms that don't depend on a lookup.
 fn Sweep.outside_spans<h, n>(self) -> List<big.Integer> {
-  var ledger = Ledger<n>(@classes)
+  var ledger = Ledger<n>(@classes, @plan.power)
   (plus, minus) = (Factor.unit<h>(:plus), Factor.unit<h>(:minus))
   for index in @stage_count(:even)..@survey.removed.size / @plan.columns {
     evens = @row(@survey.up_to_root.even, index + 1)
@@ -176,25 +176,23 @@ fn Sweep.numbers_removed<h>(self, index: Size) -> List<Wide<h>> {
   totals
 }
 
-// `carried` has the totals up to the span's base.
-fn Sweep.sieve_span<h, n>(self, span: Segment, take carried: Survivors<h>) -> List<big.Integer> {
+fn Sweep.sieve_span<h, n>(self, span: Segment, before: Survivors<h>) -> List<big.Integer> {
+  shape = @plan.shape()
+  var evens = shape.split(before.even), odds = shape.split(before.odd)
   places = @plan.segment_places()
   var desk = Desk {
-    ledger: Ledger<n>(@classes),
-    totals: SegmentTotals<h>(places, @plan.columns, @plan.power),
+    ledger: Ledger<n>(@classes, @plan.power),
+    totals: SegmentTotals(shape),
     codes: List.filled(places + padding, left_out),
     members: List.filled(places, u32(0)),
     batch: List.filled(batch_size, u32(0)),
-    values: List.filled(batch_size, u32(0)),
   }
 
   @plan.each_segment(span, segment => {
     count = @factors.wheel.count_up_to(segment.top - segment.base)
     @factors.fill(segment.base, edit desk.codes[..count])
-    for kind in [Kind.even, :odd] {
-      @sieve_segment(segment, kind, edit carried.of(kind), edit desk)
-    }
-
+    @sieve_segment(segment, :even, edit evens, edit desk)
+    @sieve_segment(segment, :odd, edit odds, edit desk)
     @enter_late_primes(segment, edit desk)
   })
 
@@ -207,7 +205,7 @@ fn Sweep.list_members<h, n>(
   segment: Segment,
   kind: Kind,
   removed: Size,
-  edit desk: Desk<n, h>,
+  edit desk: Desk<n>,
 ) -> Size {
   numbers = @factors.wheel.numbers[..@factors.wheel.count_up_to(segment.top - segment.base)]
   select(survivors_of(kind, removed), desk.codes, u32(segment.base), numbers, edit desk.members)
@@ -218,17 +216,18 @@ fn Sweep.sieve_segment<h, n>(
   self,
   segment: Segment,
   kind: Kind,
-  edit carried: [Wide<h>],
-  edit desk: Desk<n, h>,
+  edit carried: [u64],
+  edit desk: Desk<n>,
 ) {
   count = @list_members(segment, kind, 0, edit desk)
   desk.totals.start(@factors.wheel, @classes, segment, desk.members[..count])
-  desk.totals.add_up(edit carried[..@plan.columns])
-  removals = carried.size / @plan.columns - 1
+  row_size = @plan.shape().row_size()
+  desk.totals.add_up(edit carried[..row_size])
+  removals = carried.size / row_size - 1
   for index, stage in @stages[..@stage_count(kind)] {
     if index < removals {
       @remove_multiples(segment, kind, index, edit desk)
-      desk.totals.add_up(edit carried.chunk(index + 1, @plan.columns))
+      desk.totals.add_up(edit carried.chunk(index + 1, row_size))
     } else if index == removals {
       desk.totals.flatten()
     }
@@ -246,42 +245,35 @@ fn Sweep.remove_multiples<h, n>(
   segment: Segment,
   kind: Kind,
   index: Size,
-  edit desk: Desk<n, h>,
+  edit desk: Desk<n>,
 ) {
   prime = @stages[index].prime
   cofactors = survivors_of(if kind is :odd { :even } else { :odd }, index + 1)
   low = max(prime, segment.base / prime)
   @factors.each_batch(cofactors, low, segment.top / prime, edit desk.batch, found => {
-    desk.totals.remove(@factors.wheel, @classes, u32(prime), found)
+    for edit number in found { number *= u32(prime) }
+    desk.totals.remove(@factors.wheel, @classes, found)
   })
 }
 
 // Enters the factor times each number times the totals up to quotient / number.
-simd fn Sweep.look_up<h, n>(
+fn Sweep.look_up<h, n>(
   self,
-  totals: SegmentTotals<h>,
   quotient: Limit,
   factor: Factor<h>,
   numbers: [u32],
-  edit values: [u32],
+  edit totals: SegmentTotals,
   edit ledger: Ledger<n>,
 ) {
-  quotients.divide_by_each(quotient, numbers, edit values[..numbers.size])
-  totals.enter_lookups(
-    @factors.wheel,
-    @classes,
-    factor,
-    numbers.size,
-    i => values[i],
-    i => wide.small_power<h>(numbers[i], @plan.power),
-    i => @classes.column_of(numbers[i]),
-    edit ledger,
-  )
+  segment = totals.segment
+  totals.look_up(@factors.wheel, @classes, factor, numbers, edit ledger, (edit halves) => {
+    quotients.divide_by_each(quotient, numbers, segment, edit halves)
+  })
 }
 
 // The pairs of one kind. With T for the totals, they come to twice the sum of d * T(quotient / d)
 // for d from the floor to the middle, less T(middle)^2, plus T(floor)^2.
-fn Sweep.enter_pairs<h, n>(self, segment: Segment, kind: Kind, index: Size, edit desk: Desk<n, h>) {
+fn Sweep.enter_pairs<h, n>(self, segment: Segment, kind: Kind, index: Size, edit desk: Desk<n>) {
   stage = @stages[index]
   if stage.middle <= stage.floor or stage.middle > segment.top { return }
   factor = Factor { ..stage.factor, sign: sign_for(kind) }
@@ -289,28 +281,22 @@ fn Sweep.enter_pairs<h, n>(self, segment: Segment, kind: Kind, index: Size, edit
   low = max(stage.floor, stage.quotient / (segment.top + 1))
   high = min(stage.middle, stage.quotient / (segment.base + 1))
   @factors.each_batch(survivors_of(kind, index + 1), low, high, edit desk.batch, found => {
-    @look_up(desk.totals, stage.quotient, twice, found, edit desk.values, edit desk.ledger)
+    @look_up(stage.quotient, twice, found, edit desk.totals, edit desk.ledger)
   })
 
   if segment.has(stage.middle) {
-    at_middle = desk.totals.up_to(@factors.wheel, stage.middle)
+    at_middle = desk.totals.up_to<h>(@factors.wheel, stage.middle)
     desk.ledger.enter_product(@classes, factor.negated(), at_middle, at_middle)
   }
 }
 
 // Each extra x pairs with T(quotient / x) - T(floor). This is the first part.
-fn Sweep.enter_extras<h, n>(
-  self,
-  segment: Segment,
-  kind: Kind,
-  index: Size,
-  edit desk: Desk<n, h>,
-) {
+fn Sweep.enter_extras<h, n>(self, segment: Segment, kind: Kind, index: Size, edit desk: Desk<n>) {
   stage = @stages[index]
   factor = Factor { ..stage.factor, sign: sign_for(kind) }
   (low, high) = (stage.quotient / (segment.top + 1), stage.quotient / (segment.base + 1))
   @each_extra(index, low, high, edit desk.batch, found => {
-    @look_up(desk.totals, stage.quotient, factor, found, edit desk.values, edit desk.ledger)
+    @look_up(stage.quotient, factor, found, edit desk.totals, edit desk.ledger)
   })
 }
 
@@ -349,10 +335,10 @@ inline fn Sweep.each_extra<h>(
 }
 
 // All the terms of a stage that have T(floor) in them.
-fn Sweep.enter_floor<h, n>(self, kind: Kind, index: Size, edit desk: Desk<n, h>) {
+fn Sweep.enter_floor<h, n>(self, kind: Kind, index: Size, edit desk: Desk<n>) {
   stage = @stages[index]
   factor = Factor { ..stage.factor, sign: sign_for(kind) }
-  at_floor = desk.totals.up_to(@factors.wheel, stage.floor)
+  at_floor = desk.totals.up_to<h>(@factors.wheel, stage.floor)
   if stage.middle > stage.floor {
     desk.ledger.enter_product(@classes, factor, at_floor, at_floor)
   }
@@ -380,17 +366,19 @@ fn Sweep.enter_floor<h, n>(self, kind: Kind, index: Size, edit desk: Desk<n, h>)
 
 // Takes away each prime above the cube root times the primes up to it, which are all that the
 // segment's totals now have.
-simd fn Sweep.enter_late_primes<h, n>(self, segment: Segment, edit desk: Desk<n, h>) {
+simd fn Sweep.enter_late_primes<h, n>(self, segment: Segment, edit desk: Desk<n>) {
   count = @list_members(segment, :odd, @factors.primes.size, edit desk)
   primes = desk.members[desk.members[..count].partition_point(prime => prime <= @cube_root)..count]
-  desk.totals.enter_lookups(
-    @factors.wheel,
-    @classes,
-    Factor.unit<h>(:minus),
-    primes.size,
-    i => primes[i],
-    i => wide.small_power<h>(primes[i], @plan.power),
-    i => @classes.column_of(primes[i]),
-    edit desk.ledger,
-  )
+  for batch in primes.chunks(batch_size) {
+    desk.totals.look_up(
+      @factors.wheel,
+      @classes,
+      Factor.unit<h>(:minus),
+      batch,
+      edit desk.ledger,
+      (edit halves) => {
+        for i, prime in batch { halves[i] = i32(segment.half_of(prime)) }
+      },
+    )
+  }
 }

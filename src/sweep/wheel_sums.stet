@@ -8,7 +8,7 @@ import ../reciprocal { Divider }
 import ../wide { Wide }
 import ../width { Power, max_power }
 import ./classes { Classes, Column }
-import ./ledger { Ledger, Sign }
+import ./ledger { Factor, Ledger, Sign }
 import ./wheel { WheelSize }
 
 // Every sum comes out multiplied by this.
@@ -120,12 +120,9 @@ pub inline fn WheelSums.enter<n, h>(
 ) {
   whole = @period.divide(value)
   first = Int(@rows[Int((value - whole * @period.divisor + 1) >> 1)]) * @columns
-  if classes.partners is some(partners) {
-    ledger.enter(sign, wide.product<n, h, n>(weight, @evaluate(first + partners[column], whole)))
-  } else {
-    for at, edit sum in ledger.row(sign, column) {
-      sum = sum.plus_product(weight, @evaluate(first + at, whole))
-    }
+  factor = Factor { sign, weight, column }
+  for at, wanted in classes.wanted {
+    ledger.enter(at, factor, @evaluate(first + classes.ratios_of(wanted)[column], whole))
   }
 }
 

@@ -15,7 +15,7 @@ test "it matches adding the wheel's numbers one by one" (value: u16) {
 
   for classes in [all, Classes(u64(modulus), 1)] {
     sums = WheelSums<3>(size, modulus, classes, power)
-    var ledger = Ledger<3>(classes)
+    var ledger = Ledger<3>(classes, power)
     sums.enter(classes, u64(top), :minus, wide.of<1>(5), classes.column_of(13), edit ledger)
     expect expected.starts_with(ledger.balances(classes))
   }

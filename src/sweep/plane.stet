@@ -1,0 +1,236 @@
+// Running totals that each fit in a word, with a row for each place in a segment and a column for
+// each class. The rows are cut into blocks, and a total is kept in two parts, so that removing a
+// number only changes the rest of its own block.
+import ./classes { Column }
+
+const block_shift = 5
+const block_rows = 1 << block_shift
+
+pub type Plane {
+  stride: Size,  // the length of a row
+  blocks: Size = 0,
+  is_flat: Bool = false,    // whether `within_block` has whole totals
+  within_block: List<u64>,  // from the block's start through each row
+  // The first is also each block's last row, but reading it from there would miss the cache.
+  in_block: List<u64>,
+  before_block: List<u64>,
+}
+
+// A row of several columns is a whole number of vectors.
+pub fn stride_for(columns: Size) -> Size {
+  if columns == 1 { 1 } else { columns.round_up(4) }
+}
+
+pub fn Plane.new(most_places: Size, columns: Size) -> Plane {
+  (blocks, stride) = (most_places.ceil_div(block_rows), stride_for(columns))
+  Plane {
+    stride,
+    within_block: List.filled(blocks * block_rows * stride, u64(0)),
+    in_block: List.filled(blocks * stride, u64(0)),
+    before_block: List.filled(blocks * stride, u64(0)),
+  }
+}
+
+pub fn bytes_needed(most_places: Size, columns: Size) -> Int {
+  8 * stride_for(columns) * most_places.ceil_div(block_rows) * (block_rows + 2)
+}
+
+// To start a segment, clear the plane, put in each term, accumulate them and add up.
+pub fn Plane.clear(edit self, places: Size) {
+  (@blocks, @is_flat) = (places.ceil_div(block_rows), false)
+  @within_block[..@blocks * block_rows * @stride].fill(0)
+}
+
+// The numbers that a batch is about. `places` has the place for each of `halves`, and `columns` is
+// only read if there are several.
+pub data Spots { places: [u16], halves: [i32], columns: [Column] }
+
+pub inline fn Plane.put(edit self, spots: Spots, term: fn(Int) -> u64) {
+  (places, stride) = (spots.places, @stride)
+  edit rows = @within_block[..]
+  if stride == 1 {
+    for i, half in spots.halves { rows[places[half]] = term(i) }
+  } else {
+    for i, half in spots.halves { rows[places[half] * stride + spots.columns[i]] = term(i) }
+  }
+}
+
+pub simd fn Plane.accumulate(edit self) {
+  if @stride == 1 {
+    for block in 0..@blocks {
+      var total: u64 = 0
+      edit rows = @within_block.chunk(block, block_rows)
+      for row in 0..block_rows {
+        total += rows[row]
+        rows[row] = total
+      }
+
+      @in_block[block] = total
+    }
+
+    return
+  }
+
+  stride = @stride
+  for block in 0..@blocks {
+    edit rows = @within_block.chunk(block, block_rows * stride)
+    for first in 0..stride by 4 {
+      var totals = [u64(0); 4]
+      for at in first..rows.size by stride {
+        edit row = rows[at..at + 4]
+        for k in 0..4 { totals[k] += row[k] }
+        for k in 0..4 { row[k] = totals[k] }
+      }
+
+      edit last = @in_block[block * stride + first..block * stride + first + 4]
+      for k in 0..4 { last[k] = totals[k] }
+    }
+  }
+}
+
+// Call `add_up` before reading the totals again.
+pub inline fn Plane.take_out(edit self, spots: Spots, term: fn(Int) -> u64) {
+  require not @is_flat
+
+  (places, stride) = (spots.places, @stride)
+  edit rows = @within_block[..]
+  edit in_block = @in_block[..]
+  if stride == 1 {
+    for i, half in spots.halves {
+      (place, amount) = (places[half], term(i))
+      edit block = rows.chunk(place >> block_shift, block_rows)
+      first = u64(place & (block_rows - 1))
+      for row in 0..block_rows {
+        block[row] -= if u64(row) >= first { amount } else { 0 }
+      }
+
+      in_block[place >> block_shift] -= amount
+    }
+
+    return
+  }
+
+  for i, half in spots.halves {
+    (place, column, amount) = (Int(places[half]), spots.columns[i], term(i))
+    end = ((place >> block_shift) + 1) * block_rows * stride
+    for at in place * stride + column..end by stride { rows[at] -= amount }
+    in_block[(place >> block_shift) * stride + column] -= amount
+  }
+}
+
+// `carried` comes in as the totals before the segment, and leaves as those through its end.
+pub simd fn Plane.add_up(edit self, edit carried: [u64]) {
+  require carried.size == @stride
+
+  stride = @stride
+  in_block = @in_block[..@blocks * stride]
+  edit before_block = @before_block[..in_block.size]
+  if stride == 1 {
+    var total = carried[0]
+    for block in 0..in_block.size {
+      before_block[block] = total
+      total += in_block[block]
+    }
+
+    carried[0] = total
+    return
+  }
+
+  for first in 0..stride by 4 {
+    var totals = [u64(0); 4]
+    for k in 0..4 { totals[k] = carried[first + k] }
+    for at in first..in_block.size - 3 by stride {
+      for k in 0..4 { before_block[at + k] = totals[k] }
+      for k in 0..4 { totals[k] += in_block[at + k] }
+    }
+
+    for k in 0..4 { carried[first + k] = totals[k] }
+  }
+}
+
+// Joins the two parts of each total, which makes reading quicker. Nothing can be removed after it.
+pub simd fn Plane.flatten(edit self) {
+  require not @is_flat
+
+  stride = @stride
+  for block in 0..@blocks {
+    edit rows = @within_block.chunk(block, block_rows * stride)
+    before = @before_block.chunk(block, stride)
+    if stride == 1 {
+      for row in 0..block_rows { rows[row] += before[0] }
+      continue
+    }
+
+    for first in 0..stride by 4 {
+      var totals = [u64(0); 4]
+      for k in 0..4 { totals[k] = before[first + k] }
+      for at in first..rows.size - 3 by stride {
+        for k in 0..4 { rows[at + k] += totals[k] }
+      }
+    }
+  }
+
+  @is_flat = true
+}
+
+pub fn Plane.at(self, place: Size, column: Size) -> u64 {
+  within = @within_block[place * @stride + column]
+  if @is_flat {
+    within
+  } else {
+    within + @before_block[(place >> block_shift) * @stride + column]
+  }
+}
+
+// The hot loop, in a version for each shape of plane. It reads each spot in its column's partner.
+inline fn Plane.read_each(self, spots: Spots, partners: [Column], visit: fn(Int, u64)) {
+  (places, halves) = (spots.places, spots.halves)
+  (within, before, stride) = (@within_block[..], @before_block[..], u16(@stride))
+  if stride == 1 and @is_flat {
+    for i, half in halves { visit(i, within[places[half]]) }
+  } else if stride == 1 {
+    for i, half in halves {
+      place = places[half]
+      visit(i, within[place] + before[place >> block_shift])
+    }
+  } else if @is_flat {
+    columns = spots.columns[..halves.size]
+    for i, half in halves {
+      visit(i, within[Int(places[half]) * stride + partners[columns[i]]])
+    }
+  } else {
+    columns = spots.columns[..halves.size]
+    for i, half in halves {
+      (place, column) = (Int(places[half]), partners[columns[i]])
+      visit(i, within[place * stride + column] + before[(place >> block_shift) * stride + column])
+    }
+  }
+}
+
+pub simd fn Plane.gather(self, spots: Spots, partners: [Column], edit values: [u64]) {
+  require values.size == spots.halves.size
+
+  @read_each(spots, partners, (i, value) => { values[i] = value })
+}
+
+pub simd fn Plane.sum(self, spots: Spots, partners: [Column]) -> u64 {
+  var sum: u64 = 0
+  @read_each(spots, partners, (_, value) => { sum += value })
+  sum
+}
+
+// Adds each spot's whole row to the row of `tallies` that `products` gives for its column.
+pub simd fn Plane.tally(self, spots: Spots, products: [Column], edit tallies: [u64]) {
+  stride = @stride
+  for i, half in spots.halves {
+    place = spots.places[half]
+    edit sums = tallies.chunk(products[spots.columns[i]], stride)
+    within = @within_block.chunk(place, stride)
+    if @is_flat {
+      for at in 0..stride { sums[at] += within[at] }
+    } else {
+      before = @before_block.chunk(place >> block_shift, stride)
+      for at in 0..stride { sums[at] += within[at] + before[at] }
+    }
+  }
+}
