@@ -45,6 +45,14 @@ pub fn Powers.new(most_numbers: Size, most_rows: Size, power: Power, bits: Piece
   }
 }
 
+// The powers of ascending numbers, to be kept and not filled again.
+pub fn Powers.of(numbers: [u32], rows: Size, power: Power, bits: PieceBits) -> Powers {
+  var powers = Powers(numbers.size, rows, power, bits)
+  powers.fill(numbers, rows)
+  powers.carries = []
+  powers
+}
+
 pub fn bytes_needed(most_numbers: Size, most_rows: Size) -> Int {
   4 * most_rows * stride_for(most_numbers) + 8 * most_numbers
 }

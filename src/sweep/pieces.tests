@@ -8,8 +8,7 @@ fn joined(sums: [i128], bits: PieceBits) -> big.Integer {
 
 fn expect_exact(numbers: [u32], value: u64, power: Power, bits: PieceBits) {
   rows = count(numbers.last() else 0, power, bits)
-  var powers = Powers(numbers.size, rows, power, bits)
-  powers.fill(numbers, rows)
+  powers = Powers.of(numbers, rows, power, bits)
   var values = List.filled_by(numbers.size, i => value ^ u64(i)), expected = big.Integer.from_int(0)
   for i, number in numbers {
     expected =

@@ -5,6 +5,7 @@ import ./factors
 import ./ledger
 import ./pieces { PieceBits, batch_size }
 import ./plane
+import ./prime_list { most_primes }
 import ./segment_totals { Segment, Shape }
 import ./wheel { WheelSize }
 import ./wheel_sums
@@ -104,8 +105,13 @@ pub fn Plan.wheel_turns(self) -> Size {
 // The largest number whose code is read more than once: the smaller of two cofactors of a prime.
 pub fn Plan.largest_cofactor(self) -> Size { (@limit / @wheel.next_prime).isqrt() }
 
-// At least the number of primes up to `value`, which is below 1.26 * value / ln(value).
-fn most_primes(value: Size) -> Size { 2 * value / max(value.bit_width() - 1, 1) }
+// Once the primes up to this are removed, the only odd survivors are primes.
+pub fn Plan.sixth_root(self) -> Size { @cube_root().isqrt() }
+
+// The largest of those that's the smaller cofactor of a later prime.
+pub fn Plan.largest_listed_prime(self) -> Size {
+  (@limit / max(@sixth_root() + 1, @wheel.next_prime)).isqrt()
+}
 
 // What a span keeps from one pass to the next: a row for each kind and each prime that's removed.
 fn Plan.span_rows(self) -> Size { 2 * (most_primes(@root.isqrt()) + 1) }
@@ -157,6 +163,7 @@ pub fn Plan.shared_bytes(self) -> Size {
     + wheel_sums.bytes_needed(@wheel, @modulus, @columns, @power, @width.words)
     + (@spans().size + 2) * (@span_bytes() + @wanted_columns() * balance_bytes)
     + 2 * 6 * repeated  // They're listed by span, and then joined.
+    + prime_list.bytes_needed(@largest_listed_prime(), @power, @shape().bits)
     + @most_stages() * (48 + 8 * @width.half_words)
 }
 

@@ -22,14 +22,3 @@ test "more classes take a smaller wheel, and too many have no plan" {
   expect make(1000, 0, 2018, none) is none
   expect make(limit, 0, 1_000_000_000_000_000_000, none) is none
 }
-
-test "the bound on the number of primes holds" {
-  var count = 0
-  for value in 2..3000 {
-    if List.filled_by(value.isqrt() - 1, i => i + 2).all(factor => value % factor != 0) {
-      count += 1
-    }
-
-    expect count <= most_primes(value)
-  }
-}

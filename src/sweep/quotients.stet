@@ -25,3 +25,16 @@ pub simd fn divide_by_each(dividend: Limit, divisors: [u32], segment: Segment, e
     halves[i] = i32((F64(dividend) / F64(divisor) - first).to_int_clamped(-far, far)) >> 1
   }
 }
+
+// Divides whole numbers below 2^52 by one prime, by multiplying with its reciprocal. With a half
+// added, each true answer is at least 1 / (4 * prime) from a whole number. That's far more than the
+// two roundings can move it, while it's in the segment.
+pub simd fn divide_each(dividends: [F64], prime: Size, segment: Segment, edit halves: [i32]) {
+  require halves.size == dividends.size, 1 <= prime <= 1 << 20, prime * segment.top < 1 << 52
+
+  first = F64(prime * (segment.base + 1)) - 0.5
+  reciprocal = 0.5 / F64(prime)
+  for i, dividend in dividends {
+    halves[i] = i32(((dividend - first) * reciprocal).to_int_clamped(-far, far))
+  }
+}

@@ -23,3 +23,17 @@ test "dividends beside the largest that a float holds" {
 }
 
 test "a dividend may be too large for a Size" { expect_exact(72_057_595, 999_999_999) }
+
+type Prime = Int where 3 <= it <= 1_000_000
+
+test "a reciprocal divides exactly, at both ends of every half" (prime: Prime, base: Small) {
+  segment = Segment { base, top: base + 150_000 }
+  var dividends = List<Int>()
+  for quotient in base + 1..=segment.top by 997 {
+    dividends.extend([prime * quotient, prime * quotient + prime - 1])
+  }
+
+  var found = List.filled(dividends.size, i32(0))
+  divide_each(dividends.map(dividend => F64(dividend)), prime, segment, edit found)
+  expect found == dividends.map(dividend => i32(segment.half_of(dividend / prime)))
+}

@@ -9,6 +9,8 @@ import ./classes { Classes, Column }
 import ./ledger { Factor, Ledger }
 import ./pieces { PieceBits, Powers, Weights, batch_size }
 import ./plane { Plane, Spots }
+import ./prime_list { PrimeList }
+import ./quotients
 import ./wheel { Wheel }
 
 // The values above `base`, which is a multiple of the wheel's turn, and up to `top`.
@@ -175,6 +177,44 @@ pub inline fn SegmentTotals.look_up<n, h>(
     edit @sums,
     edit ledger,
   )
+}
+
+// The same, for the listed primes above `low` and up to `high`. A prime's value is its quotient
+// divided by `divisor`.
+pub simd fn SegmentTotals.look_up_primes<n, h>(
+  edit self,
+  wheel: Wheel,
+  classes: Classes,
+  factor: Factor<h>,
+  primes: PrimeList,
+  low: Size,
+  high: Size,
+  divisor: Size,
+  edit ledger: Ledger<n>,
+) {
+  end = primes.count_up_to(high)
+  for first in primes.count_up_to(low)..end by batch_size {
+    count = min(end - first, batch_size)
+    quotients.divide_each(
+      primes.quotients[first..first + count],
+      divisor,
+      @segment,
+      edit @halves[..count],
+    )
+    columns = primes.columns[min(first, primes.columns.size)..]
+    spots = Spots { places: wheel.places, halves: @halves[..count], columns }
+    enter(
+      @planes,
+      @shape.power,
+      classes,
+      factor,
+      spots,
+      primes.weights(first, high),
+      edit @values,
+      edit @sums,
+      edit ledger,
+    )
+  }
 }
 
 simd fn enter<n, h>(

@@ -27,6 +27,7 @@ import ./factors { select, survivors_of }
 import ./ledger { Factor, Ledger, Sign }
 import ./pieces { batch_size }
 import ./plan { Plan }
+import ./prime_list { PrimeList }
 import ./quotients
 import ./segment_totals { Segment, SegmentTotals }
 import ./survey { Survey, Survivors }
@@ -47,6 +48,8 @@ type Sweep<h> {
   factors: Factors,
   survey: Survey<h>,
   stages: List<Stage<h>>,
+  primes: PrimeList,
+  sixth_root: Size,
   cube_root: Size,
 }
 
@@ -70,7 +73,17 @@ pub fn odd_prime_totals<n, h>(plan: Plan) -> List<big.Nat> {
   before_span = found.before_span.take()
   cube_root = plan.cube_root()
   stages = list_stages<h>(plan, classes, factors, cube_root)
-  sweep = Sweep { plan, classes, factors, survey: found, stages, cube_root }
+  sixth_root = plan.sixth_root()
+  primes = PrimeList(
+    plan.limit,
+    plan.power,
+    plan.shape().bits,
+    classes,
+    factors,
+    sixth_root,
+    plan.largest_listed_prime(),
+  )
+  sweep = Sweep { plan, classes, factors, survey: found, stages, primes, sixth_root, cube_root }
 
   var totals = sweep.outside_spans<n>()
   ledger.add_balances(edit totals, sweep.survey.start)
@@ -280,9 +293,22 @@ fn Sweep.enter_pairs<h, n>(self, segment: Segment, kind: Kind, index: Size, edit
   twice = Factor { ..factor, weight: factor.weight.plus(factor.weight) }
   low = max(stage.floor, stage.quotient / (segment.top + 1))
   high = min(stage.middle, stage.quotient / (segment.base + 1))
-  @factors.each_batch(survivors_of(kind, index + 1), low, high, edit desk.batch, found => {
-    @look_up(stage.quotient, twice, found, edit desk.totals, edit desk.ledger)
-  })
+  if kind is :even or stage.prime <= @sixth_root {
+    @factors.each_batch(survivors_of(kind, index + 1), low, high, edit desk.batch, found => {
+      @look_up(stage.quotient, twice, found, edit desk.totals, edit desk.ledger)
+    })
+  } else if low < high {
+    desk.totals.look_up_primes(
+      @factors.wheel,
+      @classes,
+      twice,
+      @primes,
+      low,
+      high,
+      stage.prime,
+      edit desk.ledger,
+    )
+  }
 
   if segment.has(stage.middle) {
     at_middle = desk.totals.up_to<h>(@factors.wheel, stage.middle)
