@@ -161,10 +161,10 @@ pub fn Plan.shared_bytes(self) -> Size {
     + 4 * @columns * @columns
     + factors.bytes_needed(@wheel, @largest_cofactor())
     + wheel_sums.bytes_needed(@wheel, @modulus, @columns, @power, @width.words)
-    + (@spans().size + 2) * (@span_bytes() + @wanted_columns() * balance_bytes)
+    + (@spans().size + 3) * (@span_bytes() + @wanted_columns() * balance_bytes)
     + 2 * 6 * repeated  // They're listed by span, and then joined.
     + prime_list.bytes_needed(@largest_listed_prime(), @power, @shape().bits)
-    + @most_stages() * (48 + 8 * @width.half_words)
+    + @most_stages() * (64 + 8 * @width.half_words)
 }
 
 // The size of the tables that each core has to itself.

@@ -4,6 +4,7 @@
 import big
 import parallel
 import ../wide { Wide }
+import ../width { Power }
 import ./classes { Classes }
 import ./factors { Code, Factors, Kind, first_repeated_code, is_odd, left_out, padding, rank_of }
 import ./ledger { Ledger, Sign }
@@ -30,6 +31,8 @@ pub data Survey<h> {
   up_to_root: Survivors<h>,
   // A row for each prime whose square is at most the root: its proper multiples that it removes.
   removed: List<Wide<h>>,
+  // A row for each of those primes too: the repeated numbers that are left after it.
+  repeated_left: List<Wide<h>>,
   repeated: Repeated,
 }
 
@@ -53,6 +56,7 @@ pub fn run<n, h>(plan: Plan, classes: Classes, factors: Factors, spans: [Segment
     before_span: [],
     up_to_root: no_survivors<h>(plan, factors),
     removed: List.filled(removals(plan, factors, :even) * plan.columns, wide.of<h>(0)),
+    repeated_left: [],
     repeated: Repeated { numbers: [], codes: [] },
   }
 
@@ -61,12 +65,7 @@ pub fn run<n, h>(plan: Plan, classes: Classes, factors: Factors, spans: [Segment
   survey.repeated.codes.reserve_exact(repeated_count + padding)
   while parts.pop() is some(part) { survey.take_in(part, plan.columns) }
 
-  for i, number in survey.repeated.numbers {
-    row = rank_of(survey.repeated.codes[i]) - 1
-    edit total = survey.removed[row * plan.columns + classes.column_of(number)]
-    total = total.plus(wide.small_power<h>(number, plan.power))
-  }
-
+  survey.total_repeated(classes, plan.power)
   survey.repeated.codes.grow_by(padding, left_out)
   scale = big.Integer.from_int(Int(wheel_sums.scale(plan.power)))
   survey.start = survey.start.map(total => exact_quotient(total, scale))
@@ -86,6 +85,22 @@ fn no_survivors<h>(plan: Plan, factors: Factors) -> Survivors<h> {
     even: List.filled((removals(plan, factors, :even) + 1) * plan.columns, wide.of<h>(0)),
     odd: List.filled((removals(plan, factors, :odd) + 1) * plan.columns, wide.of<h>(0)),
   }
+}
+
+fn Survey.total_repeated<h>(edit self, classes: Classes, power: Power) {
+  columns = classes.count()
+  var by_rank = List.filled(@removed.size + columns, wide.of<h>(0))
+  for i, number in @repeated.numbers {
+    edit total = by_rank[(rank_of(@repeated.codes[i]) - 1) * columns + classes.column_of(number)]
+    total = total.plus(wide.small_power<h>(number, power))
+  }
+
+  for at, edit total in reverse @removed {
+    total = total.plus(by_rank[at])
+    by_rank[at] = by_rank[at].plus(by_rank[at + columns])
+  }
+
+  @repeated_left = by_rank.split_off(columns)
 }
 
 // Takes in the next span. Its rows are reused for the totals before it.

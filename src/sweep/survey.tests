@@ -45,5 +45,7 @@ test "the survey agrees with a plain look at each number" {
     prime = Int(known.primes[row].divisor)
     multiples = small.filter(n => n > prime and least_factor_and_sign(n).0 == prime)
     expect removed.sum(total => total.words[0]) == multiples.sum()
+    left = survey.repeated.numbers.filter(n => least_factor_and_sign(n).0 > prime)
+    expect survey.repeated_left.chunk(row, 4).sum(total => total.words[0]) == left.sum()
   }
 }

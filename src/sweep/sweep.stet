@@ -36,9 +36,11 @@ import ./wheel { Wheel }
 // Dealing with one prime whose cube is at most the limit.
 data Stage<h> {
   prime: Size,
-  quotient: Limit,  // limit / prime
-  floor: Size,      // every d is above this: root / prime, or the prime if that's larger
-  middle: Size,     // the quotient's square root
+  quotient: Limit,   // limit / prime
+  floor: Size,       // every d is above this: root / prime, or the prime if that's larger
+  middle: Size,      // the quotient's square root
+  over_prime: Int,   // quotient / prime
+  over_square: Int,  // and that again
   factor: Factor<h>,
 }
 
@@ -111,6 +113,8 @@ fn list_stages<h>(
         quotient: plan.limit / prime,
         floor: max(plan.root / prime, prime),
         middle: (plan.limit / prime).isqrt(),
+        over_prime: plan.limit / prime / prime,
+        over_square: plan.limit / prime / prime / prime,
         factor: Factor { sign: :plus, weight, column: classes.column_of(prime) },
       })
     }
@@ -248,7 +252,12 @@ fn Sweep.sieve_segment<h, n>(
     // From here on, every value that a stage reads is below the segment.
     if stage.quotient < (segment.base + 1) * stage.floor { break }
     @enter_pairs(segment, kind, index, edit desk)
-    @enter_extras(segment, kind, index, edit desk)
+
+    // An extra is the prime itself, or at least its square.
+    if segment.base < stage.over_square or segment.has(stage.over_prime) {
+      @enter_extras(segment, kind, index, edit desk)
+    }
+
     if segment.has(stage.floor) { @enter_floor(kind, index, edit desk) }
   }
 }
@@ -320,28 +329,30 @@ fn Sweep.enter_pairs<h, n>(self, segment: Segment, kind: Kind, index: Size, edit
 fn Sweep.enter_extras<h, n>(self, segment: Segment, kind: Kind, index: Size, edit desk: Desk<n>) {
   stage = @stages[index]
   factor = Factor { ..stage.factor, sign: sign_for(kind) }
-  (low, high) = (stage.quotient / (segment.top + 1), stage.quotient / (segment.base + 1))
+  low = max(stage.quotient / (segment.top + 1), @plan.root / stage.prime)
+  high = min(stage.quotient / (segment.base + 1), @plan.root)
   @each_extra(index, low, high, edit desk.batch, found => {
     @look_up(stage.quotient, factor, found, edit desk.totals, edit desk.ledger)
   })
 }
 
-// Visits a stage's extras that are above `above` and at most `up_to`, a batch at a time.
+// Visits the survivors above `low` and up to `high` that a stage's prime or a square divides, in
+// ascending batches.
 inline fn Sweep.each_extra<h>(
   self,
   index: Size,
-  above: Int,
-  up_to: Int,
+  low: Int,
+  high: Size,
   edit batch: [u32],
   visit: fn([u32]),
 ) {
-  Stage { prime, quotient, floor, .. } = @stages[index]
-  (low, high) = (max(above, @plan.root / prime), min(up_to, quotient / (floor + 1)))
+  prime = @stages[index].prime
   if low >= high { return }
   selection = all_survivors(index + 1)
   var power = prime
   while power <= high {
     if power > low { visit([u32(power)]) }
+    if power * prime > high { break }
     @factors.each_batch(selection, max(prime, low / power), high / power, edit batch, found => {
       for edit number in found { number *= u32(power) }
       visit(found)
@@ -369,11 +380,19 @@ fn Sweep.enter_floor<h, n>(self, kind: Kind, index: Size, edit desk: Desk<n>) {
     desk.ledger.enter_product(@classes, factor, at_floor, at_floor)
   }
 
-  var extras = List.filled(@plan.columns, wide.of<h>(0))
-  @each_extra(index, 0, @plan.root, edit desk.batch, found => {
+  // The extras are all such numbers up to the root, apart from the few up to root / prime.
+  removed = @numbers_removed(index)
+  var extras = copy removed
+  if index * @plan.columns < @survey.repeated_left.size {
+    for column, repeated in @survey.repeated_left.chunk(index, @plan.columns) {
+      extras[column] = extras[column].plus(repeated)
+    }
+  }
+
+  @each_extra(index, 0, @plan.root / stage.prime, edit desk.batch, found => {
     for number in found {
       edit total = extras[@classes.column_of(number)]
-      total = total.plus(wide.small_power<h>(number, @plan.power))
+      total = total.minus(wide.small_power<h>(number, @plan.power))
     }
   })
 
@@ -382,12 +401,7 @@ fn Sweep.enter_floor<h, n>(self, kind: Kind, index: Size, edit desk: Desk<n>) {
   // Each x up to root / prime pairs with every d.
   var above_floor = copy @row(@survey.up_to_root.of(kind), index + 1)
   for column, edit total in above_floor { total = total.minus(at_floor[column]) }
-  desk.ledger.enter_product(
-    @classes,
-    Factor.unit<h>(factor.sign),
-    @numbers_removed(index),
-    above_floor,
-  )
+  desk.ledger.enter_product(@classes, Factor.unit<h>(factor.sign), removed, above_floor)
 }
 
 // Takes away each prime above the cube root times the primes up to it, which are all that the
