@@ -125,17 +125,6 @@ pub inline fn Wide.to_word<n>(self) -> u64 {
   @words[0]
 }
 
-pub inline fn Wide.shifted_down<n>(self, bits: Int) -> Wide<n> {
-  require 0 < bits < 64
-
-  var words = @words
-  for i in 0..n {
-    words[i] = (words[i] >> bits) | (if i + 1 < n { words[i + 1] <<% (64 - bits) } else { 0 })
-  }
-
-  Wide { words }
-}
-
 // Takes half the steps of `power`, since the base's square fits in a word.
 pub inline fn small_power<n>(base: u32, exponent: Int) -> Wide<n> {
   var value = of<n>(if exponent & 1 == 1 { base } else { 1 })

@@ -89,9 +89,8 @@ test "a small base's power is exact, or panics if it doesn't fit" (base: u32) {
   expect outcome(() => small_power<4>(base, exponent)) == if_it_fits(exact, 4)
 }
 
-test "shifting down and narrowing are exact, or panic if it doesn't fit" (words: [Word; 2]) {
-  (a, bits) = (number(words), each(1, 44, 63))
-  expect a.shifted_down(bits).to_nat() == a.to_nat().shr(bits)
+test "converting is exact, or panics if it doesn't fit" (words: [Word; 2]) {
+  a = number(words)
   expect outcome(() => of<1>(a.to_word())) == if_it_fits(a.to_nat(), 1)
   signed = a.to_nat().to_integer().to_i128() else return
   expect of_i128<3>(signed).to_nat() == a.to_nat()

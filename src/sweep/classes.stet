@@ -78,3 +78,8 @@ pub inline fn Classes.products_of(self, column: Column) -> [Column] {
 pub inline fn Classes.ratios_of(self, column: Column) -> [Column] {
   @ratios.chunk(column, @count())
 }
+
+// What each column has to be multiplied by, besides `factor`, to give `wanted`.
+pub inline fn Classes.partners(self, wanted: Column, factor: Column) -> [Column] {
+  @ratios_of(@ratios_of(wanted)[factor])
+}

@@ -3,7 +3,7 @@
 import masks
 import ../reciprocal { Divider }
 import ./pieces { batch_size }
-import ./wheel { Wheel }
+import ./wheel { Segment, Wheel }
 
 // A number is `repeated` if a square divides it.
 pub type Kind = even | odd | repeated
@@ -16,13 +16,12 @@ const kind_shift = 12
 const rank_mask: Code = (1 << kind_shift) - 1
 const never_removed = rank_mask  // the rank of 1 and of the primes
 
-pub const prime_code: Code = (1 << kind_shift) + never_removed
-pub const one_code: Code = never_removed
+const prime_code: Code = (1 << kind_shift) + never_removed
+const one_code: Code = never_removed
 pub const left_out: Code = 0
-pub const first_repeated_code: Code = 2 << kind_shift
+const first_repeated_code: Code = 2 << kind_shift
 
 pub inline fn rank_of(code: Code) -> Size { code & rank_mask }
-pub inline fn is_odd(code: Code) -> Bool { code >> kind_shift == 1 }
 
 // The codes for which `code & mask` is one of the `span` values from `low`.
 pub data Selection { mask: u16, low: u16, span: u16 }
@@ -77,7 +76,7 @@ pub type Factors {
   codes: List<Code>,              // by place
 }
 
-// Keeps the codes up to `kept`, from which `fill` works out any others up to `largest`.
+// Keeps the codes up to `kept`, from which a `Sifted` works out any others up to `largest`.
 // The wheel has to have a turn more than a batch does.
 pub fn Factors.new(take wheel: Wheel, modulus: u64, kept: Size, largest: Size) -> Factors {
   require kept >= largest / wheel.size.next_prime
@@ -140,10 +139,8 @@ fn primes_between(low: Size, high: Size, keep: fn(u64) -> Bool) -> List<Divider>
   primes
 }
 
-// Works out the codes of the numbers that follow `base`, which is a multiple of the turn.
-pub fn Factors.fill(self, base: Size, edit codes: [Code]) { @fill_from(@codes, base, edit codes) }
-
-// The primes go from the largest down, so the last to write a number's code is its least factor.
+// Works out the codes of the numbers that follow `base`, which is a multiple of the turn. The
+// primes go from the largest down, so the last to write a number's code is its least factor.
 simd fn Factors.fill_from(self, known: [Code], base: Size, edit codes: [Code]) {
   top = base + @wheel.numbers[codes.size - 1]
   places = @wheel.places[..]
@@ -197,4 +194,42 @@ pub inline fn Factors.each_batch(
     count = select(selection, @codes[first..], base, numbers, edit batch)
     if count > 0 { visit(edit batch[..count]) }
   }
+}
+
+// The codes of one segment, and room for some of its numbers.
+pub type Sifted {
+  segment: Segment = Segment { base: 0, top: 0 },
+  places: Size = 0,
+  codes: List<Code>,
+  selected: List<u32>,
+  count: Size = 0,
+}
+
+pub fn Sifted.new(most_places: Size) -> Sifted {
+  Sifted {
+    codes: List.filled(most_places + padding, left_out),
+    selected: List.filled(most_places, u32(0)),
+  }
+}
+
+pub fn Sifted.fill(edit self, factors: Factors, segment: Segment) {
+  (@segment, @places) = (segment, factors.wheel.count_up_to(segment.top - segment.base))
+  factors.fill_from(factors.codes, segment.base, edit @codes[..@places])
+}
+
+// Makes `members` the numbers of one kind that are left after `removed` primes.
+pub fn Sifted.select(edit self, wheel: Wheel, kind: Kind, removed: Size) {
+  @count = select(
+    survivors_of(kind, removed),
+    @codes,
+    u32(@segment.base),
+    wheel.numbers[..@places],
+    edit @selected,
+  )
+}
+
+pub fn Sifted.members(self) -> [u32] { @selected[..@count] }
+
+pub inline fn Sifted.code_of(self, wheel: Wheel, number: u32) -> Code {
+  @codes[wheel.places[@segment.half_of(number)]]
 }

@@ -58,7 +58,7 @@ test "the codes beyond those that are kept come out the same" {
   few = made(size, 34, largest / size.next_prime)
   all = made(size, 34, largest)
   turns = each(0, 1, largest / size.turn - 1)
-  var codes = List.filled(size.turn_places, left_out)
-  few.fill(turns * size.turn, edit codes)
-  expect codes == all.codes.chunk(turns, size.turn_places)
+  var sifted = Sifted(size.turn_places)
+  sifted.fill(few, Segment { base: turns * size.turn, top: (turns + 1) * size.turn })
+  expect sifted.codes[..size.turn_places] == all.codes.chunk(turns, size.turn_places)
 }

@@ -4,7 +4,7 @@ import big
 import ../wide { Wide }
 import ../width { Power }
 import ./classes { Classes, Column }
-import ./plane
+import ./plane { Plane, Spots }
 
 pub type Sign = plus | minus
 
@@ -53,13 +53,31 @@ pub inline fn Ledger.enter<n, h>(edit self, wanted: Size, factor: Factor<h>, amo
   @sums[at] = @sums[at].plus_product(factor.weight, amount)
 }
 
-pub inline fn Ledger.has_tallies<n>(self) -> Bool { not @tallies.is_empty() }
+inline fn Ledger.has_tallies<n>(self) -> Bool { not @tallies.is_empty() }
 
 // The tallies for a factor whose weight is 1 or 2.
-pub inline fn Ledger.tallies<n, h>(self, factor: Factor<h>) -> edit [u64] {
+inline fn Ledger.tallies<n, h>(self, factor: Factor<h>) -> edit [u64] {
   require 1 <= factor.weight.words[0] <= 2
 
   @tallies.chunk(2 * Int(factor.sign) + Int(factor.weight.to_word()) - 1, @tallies.size / 4)
+}
+
+// Enters the factor times the plane's counts at each spot.
+pub inline fn Ledger.enter_counts<n, h>(
+  edit self,
+  classes: Classes,
+  factor: Factor<h>,
+  counts: Plane,
+  spots: Spots,
+) {
+  if @has_tallies() {
+    counts.tally(spots, classes.products_of(factor.column), edit @tallies(factor))
+    return
+  }
+
+  for at, wanted in classes.wanted {
+    @enter(at, factor, wide.of<n>(counts.sum(spots, classes.partners(wanted, factor.column))))
+  }
 }
 
 // Enters the product of two rows of totals. It's quicker if `left` has many zeros.
@@ -70,8 +88,8 @@ pub simd fn Ledger.enter_product<n, h>(
   left: [Wide<h>],
   right: [Wide<h>],
 ) {
-  products = classes.products_of(factor.column)
   if @has_tallies() {
+    products = classes.products_of(factor.column)
     counts = right.map(total => u32(total.to_word()))
     stride = @stride
     edit tallies = @tallies(factor)
@@ -86,11 +104,11 @@ pub simd fn Ledger.enter_product<n, h>(
   }
 
   for at, wanted in classes.wanted {
-    partners = classes.ratios_of(wanted)
+    partners = classes.partners(wanted, factor.column)
     var sum = wide.of<n>(0)
     for column, total in left {
       if total == wide.of<h>(0) { continue }
-      sum = sum.plus_product(total, right[partners[products[column]]])
+      sum = sum.plus_product(total, right[partners[column]])
     }
 
     @enter(at, factor, sum)

@@ -1,6 +1,7 @@
 // Powers of a batch of numbers, cut into pieces of a few bits. Carries are slow and can't be
 // vectorized, but pieces leave so much of a word spare that they can be added up, and multiplied,
 // with no carries until the end.
+import ../wide { Wide }
 import ../width { Power }
 
 pub const batch_size = 1024
@@ -123,4 +124,11 @@ pub simd fn add_products(weights: Weights, values: [u64], edit sums: [i128]) {
 
     sums[row] += low + (i128(high) << 32)
   }
+}
+
+// The number that has these sums, a piece apart.
+pub inline fn join<n>(sums: [i128], bits: PieceBits) -> Wide<n> {
+  var total = wide.of<n>(0)
+  for sum in reverse sums { total = total.times_plus(1 << bits, wide.of_i128<n>(sum)) }
+  total
 }

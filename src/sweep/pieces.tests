@@ -1,11 +1,5 @@
 import big
 
-fn joined(sums: [i128], bits: PieceBits) -> big.Integer {
-  var total = big.Integer.from_int(0)
-  for sum in reverse sums { total = total.shl(bits).add(big.Integer.from_i128(sum)) }
-  total
-}
-
 fn expect_exact(numbers: [u32], value: u64, power: Power, bits: PieceBits) {
   rows = count(numbers.last() else 0, power, bits)
   powers = Powers.of(numbers, rows, power, bits)
@@ -18,7 +12,7 @@ fn expect_exact(numbers: [u32], value: u64, power: Power, bits: PieceBits) {
   values.grow_to(padded(numbers.size), 0)
   var sums = List.filled(rows, i128(0))
   add_products(powers.weights(0, rows), values, edit sums)
-  expect joined(sums, bits) == expected
+  expect join<10>(sums, bits).to_nat().to_integer() == expected
 }
 
 test "a sum of powers times values is exact" (

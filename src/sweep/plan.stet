@@ -6,8 +6,8 @@ import ./ledger
 import ./pieces { PieceBits, batch_size }
 import ./plane
 import ./prime_list { most_primes }
-import ./segment_totals { Segment, Shape }
-import ./wheel { WheelSize }
+import ./segment_totals { Shape }
+import ./wheel { Segment, WheelSize }
 import ./wheel_sums
 
 // A bound on the terms in any one sum, for each number up to the limit. The most are in the
@@ -20,6 +20,7 @@ const largest_modulus = 10_000
 
 // These keep a core's work in its cache, and the tables small.
 const segment_bytes = 128 * 1024
+const survey_places = 32 * 1024
 const all_spans_bytes = 2 * 1024 * 1024
 const fewest_spans = 16
 const most_spans = 128
@@ -73,7 +74,8 @@ fn choose_wheel(
   WheelSize.all.first_where(size => {
     budget = 64 * 1024 + (if size is :primes_to_2 { 16 * root } else { root })
     wheel_sums.period(size, modulus) * (power + 2) <= limit
-      and wheel_sums.bytes_needed(size, modulus, columns, power, chosen.words) <= budget
+      and wheel_sums.bytes_needed(size, modulus, columns, power, chosen) <= budget
+      and wheel_sums.row_count(size, modulus, columns) <= u16.max_value()
   })
 }
 
@@ -98,8 +100,13 @@ pub fn Plan.shape(self) -> Shape {
 
 pub fn Plan.segment_places(self) -> Size { @segment_turns * @wheel.turn_places }
 
+// The survey has no table to keep in the cache, so its segments can be longer.
+pub fn Plan.survey_turns(self) -> Size {
+  min(survey_places / @wheel.turn_places, @root / @wheel.turn + 1)
+}
+
 pub fn Plan.wheel_turns(self) -> Size {
-  max(@segment_turns, batch_size.ceil_div(@wheel.turn_places)) + 1
+  max(max(@segment_turns, @survey_turns()), batch_size.ceil_div(@wheel.turn_places)) + 1
 }
 
 // The largest number whose code is read more than once: the smaller of two cofactors of a prime.
@@ -114,9 +121,9 @@ pub fn Plan.largest_listed_prime(self) -> Size {
 }
 
 // What a span keeps from one pass to the next: a row for each kind and each prime that's removed.
-fn Plan.span_rows(self) -> Size { 2 * (most_primes(@root.isqrt()) + 1) }
-
-fn Plan.span_bytes(self) -> Size { 8 * @width.half_words * @columns * @span_rows() }
+fn Plan.span_bytes(self) -> Size {
+  8 * @shape().row_size() * 2 * (most_primes(@root.isqrt()) + 1)
+}
 
 // Cuts the small quotients into runs for the cores to take. They grow like the cubes, since most
 // lookups are of the lowest.
@@ -131,8 +138,8 @@ pub fn Plan.spans(self) -> List<Segment> {
   List.filled_by(bounds.size - 1, i => Segment { base: bounds[i], top: bounds[i + 1] })
 }
 
-pub inline fn Plan.each_segment(self, span: Segment, visit: fn(Segment)) {
-  length = @segment_turns * @wheel.turn
+pub inline fn Plan.each_segment(self, span: Segment, turns: Size, visit: fn(Segment)) {
+  length = turns * @wheel.turn
   for base in span.base..span.top by length {
     visit(Segment { base, top: min(base + length, span.top) })
   }
@@ -160,7 +167,7 @@ pub fn Plan.shared_bytes(self) -> Size {
   wheel.bytes_needed(@wheel, @wheel_turns())
     + 4 * @columns * @columns
     + factors.bytes_needed(@wheel, @largest_cofactor())
-    + wheel_sums.bytes_needed(@wheel, @modulus, @columns, @power, @width.words)
+    + wheel_sums.bytes_needed(@wheel, @modulus, @columns, @power, @width)
     + (@spans().size + 3) * (@span_bytes() + @wanted_columns() * balance_bytes)
     + 2 * 6 * repeated  // They're listed by span, and then joined.
     + prime_list.bytes_needed(@largest_listed_prime(), @power, @shape().bits)
@@ -171,8 +178,7 @@ pub fn Plan.shared_bytes(self) -> Size {
 pub fn Plan.bytes_per_core(self) -> Size {
   ledger.bytes_needed(@wanted_columns(), @power, @width.words)
     + @shape().bytes_needed()
-    + 6 * @segment_places()
-    + 4 * batch_size
+    + 6 * @wheel_turns() * @wheel.turn_places
+    + (14 + 8 * @width.half_words) * batch_size
     + @span_bytes()
-    + 8 * @shape().row_size() * @span_rows()
 }

@@ -3,7 +3,7 @@ test "the segments cover the small quotients once, from multiples of the turn" {
   plan = make(limit, 0, 2, 1) else panic("one class suits any limit from 4")
   var covered = 0
   for span in plan.spans() {
-    plan.each_segment(span, segment => {
+    plan.each_segment(span, plan.segment_turns, segment => {
       expect segment.base == covered and segment.base % plan.wheel.turn == 0
       expect 0 < segment.top - segment.base <= plan.segment_turns * plan.wheel.turn
       covered = segment.top

@@ -31,6 +31,18 @@ pub fn Plane.new(most_places: Size, columns: Size) -> Plane {
   }
 }
 
+// A flat plane that's only read, in which row i counts the first i of these columns.
+pub fn Plane.of_running_counts(sequence: [Column], columns: Size) -> Plane {
+  stride = stride_for(columns)
+  var rows = List.filled((sequence.size + 1) * stride, u64(0))
+  for i, column in sequence {
+    rows.copy_items(i * stride, (i + 1) * stride, stride)
+    rows[(i + 1) * stride + column] += 1
+  }
+
+  Plane { stride, is_flat: true, within_block: rows, in_block: [], before_block: [] }
+}
+
 pub fn bytes_needed(most_places: Size, columns: Size) -> Int {
   8 * stride_for(columns) * most_places.ceil_div(block_rows) * (block_rows + 2)
 }

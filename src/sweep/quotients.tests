@@ -37,3 +37,17 @@ test "a reciprocal divides exactly, at both ends of every half" (prime: Prime, b
   divide_each(dividends.map(dividend => F64(dividend)), prime, segment, edit found)
   expect found == dividends.map(dividend => i32(segment.half_of(dividend / prime)))
 }
+
+test "a quotient splits into whole periods and a rest" (
+  divisor: Small,
+  whole: u16,
+  is_large: Bool,
+) {
+  period = each(2, 2310, 3030)
+  quotient = (Int(whole) + (if is_large { 250_000 } else { 0 })) * period + each(0, 1, period - 1)
+  var wholes = [u32(0)], halves = [i32(0)]
+  for limit in [divisor * quotient, divisor * quotient + divisor - 1] {
+    split_by_period(limit, [u32(divisor)], period, edit wholes, edit halves)
+    expect wholes[0] == quotient / period and halves[0] == (quotient % period + 1) / 2
+  }
+}

@@ -11,15 +11,7 @@ import ./pieces { PieceBits, Powers, Weights, batch_size }
 import ./plane { Plane, Spots }
 import ./prime_list { PrimeList }
 import ./quotients
-import ./wheel { Wheel }
-
-// The values above `base`, which is a multiple of the wheel's turn, and up to `top`.
-pub data Segment { base: Size, top: Size }
-
-pub fn Segment.has(self, value: Int) -> Bool { @base < value <= @top }
-
-// The index of a value in the wheel's `places`.
-pub inline fn Segment.half_of(self, value: Int) -> Int { (value - @base - 1) >> 1 }
+import ./wheel { Segment, Wheel }
 
 pub data Shape { most_places: Size, columns: Size, power: Power, bits: PieceBits, limbs: Size }
   where power > 0 or limbs == 1
@@ -32,27 +24,30 @@ pub fn Shape.bytes_needed(self) -> Int {
     + 14 * batch_size
 }
 
-// Cuts rows of whole totals into rows that `add_up` takes.
-pub fn Shape.split<h>(self, totals: [Wide<h>]) -> List<u64> {
-  stride = plane.stride_for(@columns)
-  var limbs = List.filled(totals.size / @columns * @row_size(), u64(0))
-  for row, whole in totals.chunks(@columns).list() {
-    for column, total in whole {
-      var rest = total
-      for limb in 0..@limbs - 1 {
-        limbs[(row * @limbs + limb) * stride + column] = rest.words[0] & ((1 << (2 * @bits)) - 1)
-        rest = rest.shifted_down(2 * @bits)
-      }
+// Where a limb of a column's total is, in a row that `add_up` takes.
+pub inline fn Shape.offset(self, limb: Size, column: Size) -> Size {
+  limb * plane.stride_for(@columns) + column
+}
 
-      limbs[(row * @limbs + @limbs - 1) * stride + column] = rest.to_word()
-    }
+// Turns such rows into rows of whole totals.
+pub fn Shape.join<h>(self, rows: [u64]) -> List<Wide<h>> {
+  List.filled_by(rows.size / @row_size() * @columns, at => {
+    row = rows.chunk(at / @columns, @row_size())
+    @join_limbs<h>(limb => row[@offset(limb, at % @columns)])
+  })
+}
+
+inline fn Shape.join_limbs<h>(self, limb_total: fn(Int) -> u64) -> Wide<h> {
+  var total = wide.of<h>(0)
+  for limb in reverse 0..@limbs {
+    total = total.times_plus(1 << (2 * @bits), wide.of<h>(limb_total(limb)))
   }
 
-  limbs
+  total
 }
 
 pub type SegmentTotals {
-  shape: Shape,
+  pub readonly shape: Shape,
   pub readonly segment: Segment = Segment { base: 0, top: 0 },
   planes: List<Plane>,
   // The rest is room for a batch.
@@ -140,14 +135,10 @@ pub fn SegmentTotals.flatten(edit self) {
 // The total of each class, up to a value in the segment.
 pub fn SegmentTotals.up_to<h>(self, wheel: Wheel, value: Size) -> List<Wide<h>> {
   place = wheel.places[@segment.half_of(value)]
-  List.filled_by(@shape.columns, column => {
-    var total = wide.of<h>(0)
-    for one in reverse @planes {
-      total = total.times_plus(1 << (2 * @shape.bits), wide.of<h>(one.at(place, column)))
-    }
-
-    total
-  })
+  List.filled_by(
+    @shape.columns,
+    column => @shape.join_limbs<h>(limb => @planes[limb].at(place, column)),
+  )
 }
 
 // For each of a batch of ascending numbers, enters the factor times the number's power times the
@@ -228,18 +219,14 @@ simd fn enter<n, h>(
   edit sums: [i128],
   edit ledger: Ledger<n>,
 ) {
-  if ledger.has_tallies() {
-    planes[0].tally(spots, classes.products_of(factor.column), edit ledger.tallies(factor))
+  if power == 0 {
+    ledger.enter_counts(classes, factor, planes[0], spots)
     return
   }
 
   count = spots.halves.size
   for at, wanted in classes.wanted {
-    partners = classes.ratios_of(classes.ratios_of(wanted)[factor.column])
-    if power == 0 {
-      ledger.enter(at, factor, wide.of<n>(planes[0].sum(spots, partners)))
-      continue
-    }
+    partners = classes.partners(wanted, factor.column)
 
     // The sums go up a piece at a time, and each plane is two pieces above the last.
     edit by_piece = sums[..2 * (planes.size - 1) + weights.rows]
@@ -250,11 +237,6 @@ simd fn enter<n, h>(
       pieces.add_products(weights, values[..pieces.padded(count)], edit by_piece[2 * limb..])
     }
 
-    var total = wide.of<n>(0)
-    for sum in reverse by_piece {
-      total = total.times_plus(1 << weights.bits, wide.of_i128<n>(sum))
-    }
-
-    ledger.enter(at, factor, total)
+    ledger.enter(at, factor, pieces.join<n>(by_piece, weights.bits))
   }
 }

@@ -31,14 +31,10 @@ test "each total is that of the numbers still in, and a lookup enters it" (power
     left.retain(n => n % prime != 0)
   }
 
-  var carried = shape.split(List.filled(classes.count(), wide.of<1>(1000)))
+  var carried = List.filled(shape.row_size(), u64(0))
+  carried[..classes.count()].fill(1000)
   totals.add_up(edit carried)
-  var joined = List.filled(classes.count(), u64(0))
-  for limb in reverse carried.chunks(carried.size / shape.limbs).list() {
-    for column, edit total in joined { total = 1024 * total + limb[column] }
-  }
-
-  expect joined.map(total => wide.of<1>(total)) == totals_of(left, classes, power, segment.top)
+  expect shape.join<1>(carried) == totals_of(left, classes, power, segment.top)
   if each(false, true) { totals.flatten() }
 
   values = [301, 306, 307, 419, 420, 421, 600, 893]

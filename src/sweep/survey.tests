@@ -38,7 +38,10 @@ test "the survey agrees with a plain look at each number" {
     == small.sum(n => if n > 1 and least_factor_and_sign(n).1 == 1 { n } else { 0 })
   for i, span in spans {
     primes = small.filter(n => 1 < n <= span.base and least_factor_and_sign(n).0 == n)
-    expect survey.before_span[i].odd.last_items(4).sum(total => total.words[0]) == primes.sum()
+    expect planned.shape().join<1>(survey.before_span[i].odd)
+        .last_items(4)
+        .sum(total => total.words[0])
+      == primes.sum()
   }
 
   for row, removed in survey.removed.chunks(4).list() {

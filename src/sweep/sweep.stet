@@ -22,16 +22,15 @@ import parallel
 import ../wide { Wide }
 import ../width { Limit }
 import ./classes { Classes, column_of_one }
-import ./factors { Code, Factors, Kind, all_survivors, left_out, padding }
-import ./factors { select, survivors_of }
+import ./factors { Factors, Kind, Sifted, all_survivors, select, survivors_of }
 import ./ledger { Factor, Ledger, Sign }
 import ./pieces { batch_size }
 import ./plan { Plan }
 import ./prime_list { PrimeList }
 import ./quotients
-import ./segment_totals { Segment, SegmentTotals }
+import ./segment_totals { SegmentTotals }
 import ./survey { Survey, Survivors }
-import ./wheel { Wheel }
+import ./wheel { Segment, Wheel }
 
 // Dealing with one prime whose cube is at most the limit.
 data Stage<h> {
@@ -56,13 +55,7 @@ type Sweep<h> {
 }
 
 // What a core works with as it sieves a span.
-type Desk<n> {
-  ledger: Ledger<n>,
-  totals: SegmentTotals,
-  codes: List<Code>,
-  members: List<u32>,
-  batch: List<u32>,
-}
+type Desk<n> { ledger: Ledger<n>, totals: SegmentTotals, sifted: Sifted, batch: List<u32> }
 
 // Returns a total for the wanted class, or for each remainder that shares no factor with the
 // modulus.
@@ -193,39 +186,25 @@ fn Sweep.numbers_removed<h>(self, index: Size) -> List<Wide<h>> {
   totals
 }
 
-fn Sweep.sieve_span<h, n>(self, span: Segment, before: Survivors<h>) -> List<big.Integer> {
-  shape = @plan.shape()
-  var evens = shape.split(before.even), odds = shape.split(before.odd)
-  places = @plan.segment_places()
+// `carried` has the totals up to the span's base.
+fn Sweep.sieve_span<h, n>(self, span: Segment, take carried: Survivors<u64>) -> List<big.Integer> {
   var desk = Desk {
     ledger: Ledger<n>(@classes, @plan.power),
-    totals: SegmentTotals(shape),
-    codes: List.filled(places + padding, left_out),
-    members: List.filled(places, u32(0)),
+    totals: SegmentTotals(@plan.shape()),
+    sifted: Sifted(@plan.segment_places()),
     batch: List.filled(batch_size, u32(0)),
   }
 
-  @plan.each_segment(span, segment => {
-    count = @factors.wheel.count_up_to(segment.top - segment.base)
-    @factors.fill(segment.base, edit desk.codes[..count])
-    @sieve_segment(segment, :even, edit evens, edit desk)
-    @sieve_segment(segment, :odd, edit odds, edit desk)
+  @plan.each_segment(span, @plan.segment_turns, segment => {
+    desk.sifted.fill(@factors, segment)
+    for kind in [Kind.even, :odd] {
+      @sieve_segment(segment, kind, edit carried.of(kind), edit desk)
+    }
+
     @enter_late_primes(segment, edit desk)
   })
 
   desk.ledger.balances(@classes)
-}
-
-// Puts the segment's numbers that are left after `removed` primes in `desk.members`.
-fn Sweep.list_members<h, n>(
-  self,
-  segment: Segment,
-  kind: Kind,
-  removed: Size,
-  edit desk: Desk<n>,
-) -> Size {
-  numbers = @factors.wheel.numbers[..@factors.wheel.count_up_to(segment.top - segment.base)]
-  select(survivors_of(kind, removed), desk.codes, u32(segment.base), numbers, edit desk.members)
 }
 
 // Takes the segment's survivors of one kind through every stage.
@@ -236,9 +215,9 @@ fn Sweep.sieve_segment<h, n>(
   edit carried: [u64],
   edit desk: Desk<n>,
 ) {
-  count = @list_members(segment, kind, 0, edit desk)
-  desk.totals.start(@factors.wheel, @classes, segment, desk.members[..count])
-  row_size = @plan.shape().row_size()
+  desk.sifted.select(@factors.wheel, kind, 0)
+  desk.totals.start(@factors.wheel, @classes, segment, desk.sifted.members())
+  row_size = desk.totals.shape.row_size()
   desk.totals.add_up(edit carried[..row_size])
   removals = carried.size / row_size - 1
   for index, stage in @stages[..@stage_count(kind)] {
@@ -407,8 +386,9 @@ fn Sweep.enter_floor<h, n>(self, kind: Kind, index: Size, edit desk: Desk<n>) {
 // Takes away each prime above the cube root times the primes up to it, which are all that the
 // segment's totals now have.
 simd fn Sweep.enter_late_primes<h, n>(self, segment: Segment, edit desk: Desk<n>) {
-  count = @list_members(segment, :odd, @factors.primes.size, edit desk)
-  primes = desk.members[desk.members[..count].partition_point(prime => prime <= @cube_root)..count]
+  desk.sifted.select(@factors.wheel, :odd, @factors.primes.size)
+  all = desk.sifted.members()
+  primes = all[all.partition_point(prime => prime <= @cube_root)..]
   for batch in primes.chunks(batch_size) {
     desk.totals.look_up(
       @factors.wheel,

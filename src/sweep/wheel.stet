@@ -15,6 +15,14 @@ pub table WheelSize | turn: Size | turn_places: Size | next_prime: Size | repeat
 
 pub fn WheelSize.primes(self) -> List<Int> { [2, 3, 5, 7, 11].filter(prime => prime < @next_prime) }
 
+// The values above `base`, which is a multiple of the turn, and up to `top`.
+pub data Segment { base: Size, top: Size }
+
+pub fn Segment.has(self, value: Int) -> Bool { @base < value <= @top }
+
+// The index of a value in `Wheel.places`.
+pub inline fn Segment.half_of(self, value: Int) -> Int { (value - @base - 1) >> 1 }
+
 pub type Wheel {
   pub readonly size: WheelSize,
   by_turn: Divider,
