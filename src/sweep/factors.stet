@@ -40,33 +40,61 @@ pub fn all_survivors(removed: Size) -> Selection {
   Selection { mask: rank_mask, low, span: never_removed + 1 - low }
 }
 
-// Codes are tested a vector at a time, so a list of them ends with this many that mean nothing.
+// Codes are tested this many at a time, so a list of them ends with as many that mean nothing.
 pub const padding = 64
 
-// Stores base + number for each number whose code is selected, and returns how many there are.
+// For each byte, the positions of its set bits, and then zeros.
+const set_bits: List<[u32; 8]> = List.filled_by(256, byte => {
+  var positions = [u32(0); 8], count = 0
+  for bit in 0..8 {
+    if (byte >> bit) & 1 == 0 { continue }
+    positions[count] = u32(bit)
+    count += 1
+  }
+
+  positions
+})
+
+// Stores base + number for each of the first `count` numbers whose code is selected, and returns
+// how many there are. It packs eight at a time by a shuffle, which needs no branches.
 pub simd fn select(
   selection: Selection,
+  count: Size,
   codes: [Code],
   base: u32,
   numbers: [u32],
   edit selected: [u32],
 ) -> Size {
-  require codes.size >= numbers.size + padding
+  require codes.size >= count + padding, numbers.size >= count + padding
+  require selected.size >= count + padding
 
-  var count = 0
-  for at in 0..numbers.size by padding {
+  var stored: Size = 0
+  for at in 0..count by padding {
     group = codes[at..at + padding]
     var mask = masks.bitmask_x64(k => selection.has(group[k]))
-    if numbers.size - at < padding { mask &= (u64(1) << (numbers.size - at)) - 1 }
-    while mask != 0 {
-      selected[count] = base + numbers[at + mask.trailing_zeros()]
-      count += 1
-      mask = masks.clear_first_set_bit(mask)
+    if count - at < padding { mask &= (u64(1) << (count - at)) - 1 }
+    if mask == 0 { continue }
+    edit room = selected[stored..stored + padding]
+    var packed = 0
+    for eighth in 0..8 {
+      byte = (mask >> (8 * eighth)) & 255
+      positions = set_bits[Int(byte)]
+      var eight = [u32(0); 8], shuffled = [u32(0); 8]
+      for k in 0..8 { eight[k] = numbers[at + 8 * eighth + k] }
+      for k in 0..8 { shuffled[k] = eight[positions[k] & 7] }
+      for k in 0..8 { room[packed + k] = shuffled[k] }
+      packed += byte.count_ones()
     }
+
+    stored += packed
   }
 
-  count
+  for edit number in selected[..stored] { number += base }
+  stored
 }
+
+// The room that `each_batch` needs.
+pub const batch_room = batch_size + padding
 
 pub type Factors {
   pub readonly wheel: Wheel,
@@ -80,7 +108,7 @@ pub type Factors {
 // The wheel has to have a turn more than a batch does.
 pub fn Factors.new(take wheel: Wheel, modulus: u64, kept: Size, largest: Size) -> Factors {
   require kept >= largest / wheel.size.next_prime
-  require wheel.numbers.size >= wheel.size.turn_places + batch_size
+  require wheel.numbers.size >= wheel.size.turn_places + batch_room
 
   size = wheel.size
   var factors = Factors {
@@ -190,8 +218,8 @@ pub inline fn Factors.each_batch(
   end = @wheel.count_up_to(high)
   for first in @wheel.count_up_to(low)..end by batch_size {
     (base, at) = @wheel.locate(first)
-    numbers = @wheel.numbers[at..at + min(batch_size, end - first)]
-    count = select(selection, @codes[first..], base, numbers, edit batch)
+    places = min(batch_size, end - first)
+    count = select(selection, places, @codes[first..], base, @wheel.numbers[at..], edit batch)
     if count > 0 { visit(edit batch[..count]) }
   }
 }
@@ -208,7 +236,7 @@ pub type Sifted {
 pub fn Sifted.new(most_places: Size) -> Sifted {
   Sifted {
     codes: List.filled(most_places + padding, left_out),
-    selected: List.filled(most_places, u32(0)),
+    selected: List.filled(most_places + padding, u32(0)),
   }
 }
 
@@ -221,9 +249,10 @@ pub fn Sifted.fill(edit self, factors: Factors, segment: Segment) {
 pub fn Sifted.select(edit self, wheel: Wheel, kind: Kind, removed: Size) {
   @count = select(
     survivors_of(kind, removed),
+    @places,
     @codes,
     u32(@segment.base),
-    wheel.numbers[..@places],
+    wheel.numbers,
     edit @selected,
   )
 }

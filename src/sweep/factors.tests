@@ -26,7 +26,7 @@ fn kind_of(found: [Int]) -> Kind {
 }
 
 fn made(size: WheelSize, modulus: u64, kept: Size) -> Factors {
-  Factors(Wheel(size, batch_size / size.turn_places + 2), modulus, kept, largest)
+  Factors(Wheel(size, batch_room / size.turn_places + 2), modulus, kept, largest)
 }
 
 test "a selection has the numbers of its kind that are prime or have no removed factor" {
@@ -41,7 +41,7 @@ test "a selection has the numbers of its kind that are prime or have no removed 
     .map(n => (u32(n), prime_factors(n)))
     .filter(((_, found)) => found.size == 1 or found[0] >= bound)
 
-  var batch = [u32(0); batch_size]
+  var batch = [u32(0); batch_room]
   for kind in Kind.all {
     var listed = List<u32>()
     factors.each_batch(survivors_of(kind, removed), 4, largest, edit batch, b => listed.extend(b))

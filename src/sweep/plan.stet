@@ -19,8 +19,8 @@ const most_columns_for_one_class = 128
 const largest_modulus = 10_000
 
 // These keep a core's work in its cache, and the tables small.
-const segment_bytes = 128 * 1024
-const survey_places = 32 * 1024
+const segment_bytes = 384 * 1024
+const most_segment_places = 32 * 1024
 const all_spans_bytes = 2 * 1024 * 1024
 const fewest_spans = 16
 const most_spans = 128
@@ -58,7 +58,8 @@ pub fn make(limit: Limit, power: Power, modulus: u64, wanted: u64?) -> Plan? {
     columns,
     width: chosen,
     wheel: size,
-    segment_turns: (segment_bytes / turn_bytes).clamp(1, root / size.turn + 1),
+    segment_turns: min(segment_bytes / turn_bytes, most_segment_places / size.turn_places)
+      .clamp(1, root / size.turn + 1),
   }
 }
 
@@ -102,11 +103,12 @@ pub fn Plan.segment_places(self) -> Size { @segment_turns * @wheel.turn_places }
 
 // The survey has no table to keep in the cache, so its segments can be longer.
 pub fn Plan.survey_turns(self) -> Size {
-  min(survey_places / @wheel.turn_places, @root / @wheel.turn + 1)
+  min(most_segment_places / @wheel.turn_places, @root / @wheel.turn + 1)
 }
 
 pub fn Plan.wheel_turns(self) -> Size {
-  max(max(@segment_turns, @survey_turns()), batch_size.ceil_div(@wheel.turn_places)) + 1
+  places = max(max(@segment_turns, @survey_turns()) * @wheel.turn_places, batch_size)
+  (places + factors.padding).ceil_div(@wheel.turn_places) + 1
 }
 
 // The largest number whose code is read more than once: the smaller of two cofactors of a prime.

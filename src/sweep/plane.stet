@@ -109,25 +109,45 @@ pub inline fn Plane.take_out(edit self, spots: Spots, term: fn(Int) -> u64) {
   edit in_block = @in_block[..]
   if stride == 1 {
     for i, half in spots.halves {
-      (place, amount) = (places[half], term(i))
-      edit block = rows.chunk(place >> block_shift, block_rows)
-      first = u64(place & (block_rows - 1))
-      for row in 0..block_rows {
-        block[row] -= if u64(row) >= first { amount } else { 0 }
-      }
-
-      in_block[place >> block_shift] -= amount
+      take_from_block<1>(edit rows, edit in_block, places[half], 0, term(i))
     }
+  } else if stride == 4 {
+    for i, half in spots.halves {
+      take_from_block<4>(edit rows, edit in_block, places[half], spots.columns[i], term(i))
+    }
+  } else {
+    for i, half in spots.halves {
+      (place, column, amount) = (places[half], spots.columns[i], term(i))
+      block = place >> block_shift
+      for row in Int(place)..(Int(block) + 1) * block_rows { rows[row * stride + column] -= amount }
+      in_block[block * stride + column] -= amount
+    }
+  }
+}
 
-    return
+// Where rows are short, it's quicker to go over the whole block with vectors than to branch.
+inline fn take_from_block<stride>(
+  edit rows: [u64],
+  edit in_block: [u64],
+  place: u16,
+  column: Column,
+  amount: u64,
+) {
+  block = Int(place >> block_shift)
+  edit entries = rows.chunk(block, block_rows * stride)
+  first = u64(place & (block_rows - 1)) * u64(stride)
+  var amounts = [u64(0); 8]
+  for k in 0..8 {
+    amounts[k] = if u64(k % stride) == column { amount } else { 0 }
   }
 
-  for i, half in spots.halves {
-    (place, column, amount) = (Int(places[half]), spots.columns[i], term(i))
-    end = ((place >> block_shift) + 1) * block_rows * stride
-    for at in place * stride + column..end by stride { rows[at] -= amount }
-    in_block[(place >> block_shift) * stride + column] -= amount
+  for group in 0..block_rows * stride / 8 {
+    for k in 0..8 {
+      entries[8 * group + k] -= if u64(8 * group + k) >= first { amounts[k] } else { 0 }
+    }
   }
+
+  in_block[block * stride + column] -= amount
 }
 
 // `carried` comes in as the totals before the segment, and leaves as those through its end.
@@ -239,10 +259,26 @@ pub simd fn Plane.tally(self, spots: Spots, products: [Column], edit tallies: [u
     edit sums = tallies.chunk(products[spots.columns[i]], stride)
     within = @within_block.chunk(place, stride)
     if @is_flat {
-      for at in 0..stride { sums[at] += within[at] }
+      add_row(edit sums, at => within[at])
     } else {
       before = @before_block.chunk(place >> block_shift, stride)
-      for at in 0..stride { sums[at] += within[at] + before[at] }
+      add_row(edit sums, at => within[at] + before[at])
     }
+  }
+}
+
+// A row's length is a multiple of 4.
+inline fn add_row(edit sums: [u64], term: fn(Size) -> u64) {
+  var at: Size = 0
+  while at + 8 <= sums.size {
+    var row = [u64(0); 8]
+    for k in 0..8 { row[k] = term(at + k) }
+    for k in 0..8 { row[k] += sums[at + k] }
+    for k in 0..8 { sums[at + k] = row[k] }
+    at += 8
+  }
+
+  if at + 4 <= sums.size {
+    for k in 0..4 { sums[at + k] += term(at + k) }
   }
 }

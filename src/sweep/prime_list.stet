@@ -2,8 +2,8 @@
 // lookup needs of each prime is worked out once.
 import ../width { Limit, Power }
 import ./classes { Classes, Column, column_of_one }
-import ./factors { Factors }
-import ./pieces { PieceBits, Powers, Weights, batch_size }
+import ./factors { Factors, batch_room }
+import ./pieces { PieceBits, Powers, Weights }
 
 pub type PrimeList {
   pub readonly quotients: List<F64>,   // of the limit
@@ -26,7 +26,7 @@ pub fn PrimeList.new(
   low: Size,
   high: Size,
 ) -> PrimeList {
-  var primes = List<u32>(), batch = [u32(0); batch_size]
+  var primes = List<u32>(), batch = [u32(0); batch_room]
   primes.reserve_exact(most_primes(high))
   selection = factors.survivors_of(:odd, known.primes.size)
   known.each_batch(selection, low, high, edit batch, found => primes.extend(found))

@@ -2,7 +2,7 @@ import ./wheel { Wheel }
 
 test "it has each prime's quotient, column and power, and counts them" {
   classes = Classes(34, none)
-  known = Factors(Wheel(:primes_to_5, 130), 34, 1000, 1000)
+  known = Factors(Wheel(:primes_to_5, 140), 34, 1000, 1000)
   list = PrimeList(1_000_000, 2, 22, classes, known, 7, 1000)
   primes = List
     .filled_by(993, i => i + 8)

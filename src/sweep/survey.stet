@@ -21,7 +21,7 @@ pub inline fn Survivors.of<T>(self, kind: Kind) -> edit [T] {
   if kind is :even { @even[..] } else { @odd[..] }
 }
 
-// The numbers that a square divides, in order.
+// The numbers that a square divides, in order. The survey's end with padding.
 pub data Repeated { numbers: List<u32>, codes: List<Code> }
 
 pub data Survey<h> {
@@ -56,7 +56,7 @@ pub fn run<n, h>(plan: Plan, classes: Classes, factors: Factors, spans: [Segment
   sums.enter_one(classes, plan.limit, :plus, 1, edit of_one)
   var start = of_one.balances(classes), repeated = Repeated { numbers: [], codes: [] }
   repeated_count = parts.sum(part => part.repeated.numbers.size)
-  repeated.numbers.reserve_exact(repeated_count)
+  repeated.numbers.reserve_exact(repeated_count + padding)
   repeated.codes.reserve_exact(repeated_count + padding)
 
   shape = plan.shape()
@@ -79,6 +79,7 @@ pub fn run<n, h>(plan: Plan, classes: Classes, factors: Factors, spans: [Segment
   }
 
   survey.total_removed(classes, plan.power)
+  survey.repeated.numbers.grow_by(padding, 0)
   survey.repeated.codes.grow_by(padding, left_out)
   scale = big.Integer.from_int(Int(wheel_sums.scale(plan.power)))
   survey.start = survey.start.map(total => exact_quotient(total, scale))

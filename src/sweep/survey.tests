@@ -32,8 +32,8 @@ test "the survey agrees with a plain look at each number" {
   })
 
   expect survey.start == [big.Integer.from_int(start)]
-  expect survey.repeated.numbers
-    == small.filter(n => least_factor_and_sign(n).1 == 0).map(n => u32(n))
+  repeated = survey.repeated.numbers[..survey.repeated.numbers.size - padding]
+  expect repeated == small.filter(n => least_factor_and_sign(n).1 == 0).map(n => u32(n))
   expect survey.up_to_root.even[..4].sum(total => total.words[0])
     == small.sum(n => if n > 1 and least_factor_and_sign(n).1 == 1 { n } else { 0 })
   for i, span in spans {
@@ -48,7 +48,7 @@ test "the survey agrees with a plain look at each number" {
     prime = Int(known.primes[row].divisor)
     multiples = small.filter(n => n > prime and least_factor_and_sign(n).0 == prime)
     expect removed.sum(total => total.words[0]) == multiples.sum()
-    left = survey.repeated.numbers.filter(n => least_factor_and_sign(n).0 > prime)
+    left = repeated.filter(n => least_factor_and_sign(n).0 > prime)
     expect survey.repeated_left.chunk(row, 4).sum(total => total.words[0]) == left.sum()
   }
 }

@@ -22,7 +22,7 @@ import parallel
 import ../wide { Wide }
 import ../width { Limit }
 import ./classes { Classes, column_of_one }
-import ./factors { Factors, Kind, Sifted, all_survivors, select, survivors_of }
+import ./factors { Factors, Kind, Sifted, all_survivors, batch_room, padding, select, survivors_of }
 import ./ledger { Factor, Ledger, Sign }
 import ./pieces { batch_size }
 import ./plan { Plan }
@@ -95,7 +95,7 @@ fn list_stages<h>(
   factors: Factors,
   cube_root: Size,
 ) -> List<Stage<h>> {
-  var stages = List<Stage<h>>(), batch = [u32(0); batch_size]
+  var stages = List<Stage<h>>(), batch = [u32(0); batch_room]
   stages.reserve_exact(plan.most_stages())
   primes = survivors_of(:odd, factors.primes.size)
   factors.each_batch(primes, plan.wheel.next_prime - 1, cube_root, edit batch, found => {
@@ -192,7 +192,7 @@ fn Sweep.sieve_span<h, n>(self, span: Segment, take carried: Survivors<u64>) -> 
     ledger: Ledger<n>(@classes, @plan.power),
     totals: SegmentTotals(@plan.shape()),
     sifted: Sifted(@plan.segment_places()),
-    batch: List.filled(batch_size, u32(0)),
+    batch: List.filled(batch_room, u32(0)),
   }
 
   @plan.each_segment(span, @plan.segment_turns, segment => {
@@ -342,10 +342,12 @@ inline fn Sweep.each_extra<h>(
 
   if high <= prime * prime { return }
   repeated = @survey.repeated
-  end = repeated.numbers.partition_point(number => number <= high)
-  for first in repeated.numbers.partition_point(number => number <= low)..end by batch_size {
-    numbers = repeated.numbers[first..min(first + batch_size, end)]
-    count = select(selection, repeated.codes[first..], 0, numbers, edit batch)
+  numbers = repeated.numbers[..repeated.numbers.size - padding]
+  end = numbers.partition_point(number => number <= high)
+  for first in numbers.partition_point(number => number <= low)..end by batch_size {
+    places = min(batch_size, end - first)
+    count =
+      select(selection, places, repeated.codes[first..], 0, repeated.numbers[first..], edit batch)
     if count > 0 { visit(batch[..count]) }
   }
 }
