@@ -22,8 +22,8 @@ const largest_modulus = 10_000
 const segment_bytes = 384 * 1024
 const most_segment_places = 32 * 1024
 const all_spans_bytes = 2 * 1024 * 1024
-const fewest_spans = 16
-const most_spans = 128
+const fewest_spans = 24
+const most_spans = 64
 
 pub data Plan {
   limit: Limit,
@@ -127,13 +127,14 @@ fn Plan.span_bytes(self) -> Size {
   8 * @shape().row_size() * 2 * (most_primes(@root.isqrt()) + 1)
 }
 
-// Cuts the small quotients into runs for the cores to take. They grow like the cubes, since most
-// lookups are of the lowest.
+// Cuts the small quotients into runs for the cores to take. The first are short because most
+// lookups are of the lowest, and the last are so that the cores finish together.
 pub fn Plan.spans(self) -> List<Segment> {
   turns = @root.ceil_div(@wheel.turn)
   count = (all_spans_bytes / @span_bytes()).clamp(fewest_spans, most_spans)
   var bounds = List.filled_by(count + 1, i => {
-    min((turns * i * i * i).ceil_div(count * count * count) * @wheel.turn, @root)
+    share = turns * i.pow(3) * (4 * count - 3 * i)
+    min(share.ceil_div(count.pow(4)) * @wheel.turn, @root)
   })
 
   bounds.dedup()

@@ -3,7 +3,7 @@
 // number only changes the rest of its own block.
 import ./classes { Column }
 
-const block_shift = 5
+const block_shift = 4
 const block_rows = 1 << block_shift
 
 pub type Plane {
@@ -18,7 +18,7 @@ pub type Plane {
 
 // A row of several columns is a whole number of vectors.
 pub fn stride_for(columns: Size) -> Size {
-  if columns == 1 { 1 } else { columns.round_up(4) }
+  if columns == 1 { 1 } else if columns <= 4 { 4 } else { columns.round_up(8) }
 }
 
 pub fn Plane.new(most_places: Size, columns: Size) -> Plane {
@@ -79,23 +79,26 @@ pub simd fn Plane.accumulate(edit self) {
 
       @in_block[block] = total
     }
-
-    return
+  } else if @stride == 4 {
+    @accumulate_by<4>()
+  } else {
+    @accumulate_by<8>()
   }
+}
 
+inline fn Plane.accumulate_by<lanes>(edit self) {
   stride = @stride
   for block in 0..@blocks {
     edit rows = @within_block.chunk(block, block_rows * stride)
-    for first in 0..stride by 4 {
-      var totals = [u64(0); 4]
-      for at in first..rows.size by stride {
-        edit row = rows[at..at + 4]
-        for k in 0..4 { totals[k] += row[k] }
-        for k in 0..4 { row[k] = totals[k] }
+    for first in 0..stride by lanes {
+      var totals = [u64(0); lanes]
+      for at in first..rows.size - (lanes - 1) by stride {
+        for k in 0..lanes { totals[k] += rows[at + k] }
+        for k in 0..lanes { rows[at + k] = totals[k] }
       }
 
-      edit last = @in_block[block * stride + first..block * stride + first + 4]
-      for k in 0..4 { last[k] = totals[k] }
+      edit last = @in_block[block * stride + first..][..lanes]
+      for k in 0..lanes { last[k] = totals[k] }
     }
   }
 }
@@ -154,29 +157,35 @@ inline fn take_from_block<stride>(
 pub simd fn Plane.add_up(edit self, edit carried: [u64]) {
   require carried.size == @stride
 
-  stride = @stride
-  in_block = @in_block[..@blocks * stride]
-  edit before_block = @before_block[..in_block.size]
-  if stride == 1 {
+  if @stride == 1 {
     var total = carried[0]
-    for block in 0..in_block.size {
+    edit before_block = @before_block[..@blocks]
+    for block, in_block in @in_block[..before_block.size] {
       before_block[block] = total
-      total += in_block[block]
+      total += in_block
     }
 
     carried[0] = total
-    return
+  } else if @stride == 4 {
+    @add_up_by<4>(edit carried)
+  } else {
+    @add_up_by<8>(edit carried)
   }
+}
 
-  for first in 0..stride by 4 {
-    var totals = [u64(0); 4]
-    for k in 0..4 { totals[k] = carried[first + k] }
-    for at in first..in_block.size - 3 by stride {
-      for k in 0..4 { before_block[at + k] = totals[k] }
-      for k in 0..4 { totals[k] += in_block[at + k] }
+inline fn Plane.add_up_by<lanes>(edit self, edit carried: [u64]) {
+  stride = @stride
+  in_block = @in_block[..@blocks * stride]
+  edit before_block = @before_block[..in_block.size]
+  for first in 0..stride by lanes {
+    var totals = [u64(0); lanes]
+    for k in 0..lanes { totals[k] = carried[first + k] }
+    for at in first..in_block.size - (lanes - 1) by stride {
+      for k in 0..lanes { before_block[at + k] = totals[k] }
+      for k in 0..lanes { totals[k] += in_block[at + k] }
     }
 
-    for k in 0..4 { carried[first + k] = totals[k] }
+    for k in 0..lanes { carried[first + k] = totals[k] }
   }
 }
 
@@ -190,19 +199,41 @@ pub simd fn Plane.flatten(edit self) {
     before = @before_block.chunk(block, stride)
     if stride == 1 {
       for row in 0..block_rows { rows[row] += before[0] }
-      continue
-    }
-
-    for first in 0..stride by 4 {
-      var totals = [u64(0); 4]
-      for k in 0..4 { totals[k] = before[first + k] }
-      for at in first..rows.size - 3 by stride {
-        for k in 0..4 { rows[at + k] += totals[k] }
-      }
+    } else if stride == 4 {
+      add_to_each_row<4>(edit rows, before)
+    } else {
+      add_to_each_row<8>(edit rows, before)
     }
   }
 
   @is_flat = true
+}
+
+inline fn add_to_each_row<lanes>(edit rows: [u64], row: [u64]) {
+  for first in 0..row.size - (lanes - 1) by lanes {
+    var terms = [u64(0); lanes]
+    for k in 0..lanes { terms[k] = row[first + k] }
+    for at in first..rows.size - (lanes - 1) by row.size {
+      for k in 0..lanes { rows[at + k] += terms[k] }
+    }
+  }
+}
+
+// Takes in a plane whose totals count 2^shift times as much, if the sums all fit in a word. Returns
+// whether they did.
+pub simd fn Plane.absorb(edit self, higher: Plane, shift: Int) -> Bool {
+  require @is_flat, higher.is_flat, 0 < shift < 64
+
+  edit rows = @within_block[..@blocks * block_rows * @stride]
+  more = higher.within_block[..rows.size]
+
+  // No total is above the last of its column.
+  for at in rows.size - @stride..rows.size {
+    if more[at] > (u64.max_value() - rows[at]) >> shift { return false }
+  }
+
+  for at in 0..rows.size { rows[at] += more[at] << shift }
+  true
 }
 
 pub fn Plane.at(self, place: Size, column: Size) -> u64 {
@@ -253,32 +284,36 @@ pub simd fn Plane.sum(self, spots: Spots, partners: [Column]) -> u64 {
 
 // Adds each spot's whole row to the row of `tallies` that `products` gives for its column.
 pub simd fn Plane.tally(self, spots: Spots, products: [Column], edit tallies: [u64]) {
+  require @stride % 8 == 0
+
+  // Numbers below 2^62 can't overflow when three are added, so checking that of every part, once at
+  // the end, is as good as checking each carry.
+  var seen = [u64(0); 8]
   stride = @stride
   for i, half in spots.halves {
     place = spots.places[half]
     edit sums = tallies.chunk(products[spots.columns[i]], stride)
     within = @within_block.chunk(place, stride)
     if @is_flat {
-      add_row(edit sums, at => within[at])
+      for group in 0..stride / 8 {
+        for k in 0..8 { seen[k] |= sums[8 * group + k] | within[8 * group + k] }
+        for k in 0..8 {
+          sums[8 * group + k] = sums[8 * group + k] +% within[8 * group + k]
+        }
+      }
     } else {
       before = @before_block.chunk(place >> block_shift, stride)
-      add_row(edit sums, at => within[at] + before[at])
+      for group in 0..stride / 8 {
+        at = 8 * group
+        for k in 0..8 { seen[k] |= sums[at + k] | within[at + k] | before[at + k] }
+        for k in 0..8 {
+          sums[at + k] = sums[at + k] +% within[at + k] +% before[at + k]
+        }
+      }
     }
   }
-}
 
-// A row's length is a multiple of 4.
-inline fn add_row(edit sums: [u64], term: fn(Size) -> u64) {
-  var at: Size = 0
-  while at + 8 <= sums.size {
-    var row = [u64(0); 8]
-    for k in 0..8 { row[k] = term(at + k) }
-    for k in 0..8 { row[k] += sums[at + k] }
-    for k in 0..8 { sums[at + k] = row[k] }
-    at += 8
-  }
-
-  if at + 4 <= sums.size {
-    for k in 0..4 { sums[at + k] += term(at + k) }
-  }
+  var all_seen: u64 = 0
+  for k in 0..8 { all_seen |= seen[k] }
+  if all_seen >= 1 << 62 { panic("a tally came near to overflowing") }
 }

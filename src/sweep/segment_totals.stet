@@ -50,6 +50,7 @@ pub type SegmentTotals {
   pub readonly shape: Shape,
   pub readonly segment: Segment = Segment { base: 0, top: 0 },
   planes: List<Plane>,
+  in_use: Size = 0,  // how many of them
   // The rest is room for a batch.
   powers: Powers,
   halves: List<i32>,
@@ -90,7 +91,7 @@ pub simd fn SegmentTotals.start(
   segment: Segment,
   numbers: [u32],
 ) {
-  @segment = segment
+  (@segment, @in_use) = (segment, @planes.size)
   for edit one in @planes {
     one.clear(Int(wheel.places[segment.half_of(segment.top)]) + 1)
   }
@@ -130,15 +131,27 @@ pub fn SegmentTotals.add_up(edit self, edit carried: [u64]) {
 // Makes reading quicker. Nothing can be removed after it.
 pub fn SegmentTotals.flatten(edit self) {
   for edit one in @planes { one.flatten() }
+
+  // The totals of low values need fewer planes than those of the root.
+  shift = 2 * @shape.bits
+  while @in_use > 1
+      and @planes.edit_two(
+        @in_use - 2,
+        @in_use - 1,
+        (edit lower, edit higher) => lower.absorb(higher, shift),
+      ) {
+    @in_use -= 1
+  }
 }
 
 // The total of each class, up to a value in the segment.
 pub fn SegmentTotals.up_to<h>(self, wheel: Wheel, value: Size) -> List<Wide<h>> {
   place = wheel.places[@segment.half_of(value)]
-  List.filled_by(
-    @shape.columns,
-    column => @shape.join_limbs<h>(limb => @planes[limb].at(place, column)),
-  )
+  List.filled_by(@shape.columns, column => @shape.join_limbs<h>(limb => if limb < @in_use {
+    @planes[limb].at(place, column)
+  } else {
+    0
+  }))
 }
 
 // For each of a batch of ascending numbers, enters the factor times the number's power times the
@@ -158,7 +171,7 @@ pub inline fn SegmentTotals.look_up<n, h>(
   if @shape.power > 0 { @powers.fill(batch, rows) }
   spots = Spots { places: wheel.places, halves: @halves[..batch.size], columns: @columns }
   enter(
-    @planes,
+    @planes[..@in_use],
     @shape.power,
     classes,
     factor,
@@ -195,7 +208,7 @@ pub simd fn SegmentTotals.look_up_primes<n, h>(
     columns = primes.columns[min(first, primes.columns.size)..]
     spots = Spots { places: wheel.places, halves: @halves[..count], columns }
     enter(
-      @planes,
+      @planes[..@in_use],
       @shape.power,
       classes,
       factor,

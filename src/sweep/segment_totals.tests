@@ -54,3 +54,15 @@ test "each total is that of the numbers still in, and a lookup enters it" (power
 
   expect entered.balances(classes) == expected.balances(classes)
 }
+
+test "planes are only merged while their totals fit in a word" {
+  (wheel, classes) = (Wheel(:primes_to_5, 20), Classes(2, 1))
+  shape = Shape { most_places: wheel.numbers.size, columns: 1, power: 2, bits: 22, limbs: 2 }
+  (low, planes) = each((u64(1 << 44) - 50, 1), (u64(1 << 44) - 49, 2))
+  var totals = SegmentTotals(shape), carried = [low, (1 << 20) - 1]
+  totals.start(wheel, classes, Segment { base: 0, top: 30 }, [u32(7)])
+  totals.add_up(edit carried)
+  totals.flatten()
+  expect totals.in_use == planes
+  expect totals.up_to<2>(wheel, 30) == shape.join<2>(carried)
+}

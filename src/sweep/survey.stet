@@ -48,10 +48,7 @@ data Part { start: List<big.Integer>, by_rank: Survivors<u64>, repeated: Repeate
 
 pub fn run<n, h>(plan: Plan, classes: Classes, factors: Factors, spans: [Segment]) -> Survey<h> {
   sums = WheelSums<n, h>(plan.wheel, plan.modulus, classes, plan.power)
-
-  // The longest spans are the last, and go first.
-  var parts =
-    parallel.map(spans.reversed(), span => survey_span<n, h>(plan, classes, factors, sums, span))
+  parts = parallel.map(spans, span => survey_span<n, h>(plan, classes, factors, sums, span))
   var of_one = Ledger<n>(classes, plan.power)
   sums.enter_one(classes, plan.limit, :plus, 1, edit of_one)
   var start = of_one.balances(classes), repeated = Repeated { numbers: [], codes: [] }
@@ -61,7 +58,7 @@ pub fn run<n, h>(plan: Plan, classes: Classes, factors: Factors, spans: [Segment
 
   shape = plan.shape()
   var before_span = List<Survivors<u64>>(), running = no_survivors(plan, factors)
-  while parts.pop() is some(part) {
+  for part in take parts {
     ledger.add_balances(edit start, part.start)
     repeated.numbers.extend(part.repeated.numbers)
     repeated.codes.extend(part.repeated.codes)

@@ -341,6 +341,19 @@ inline fn Sweep.each_extra<h>(
   }
 
   if high <= prime * prime { return }
+  if prime > @sixth_root {
+    // The only repeated numbers that are left are the squares of later primes.
+    later = @factors.primes[index + 1..]
+    first = later.partition_point(other => other.divisor * other.divisor <= low)
+    end = later.partition_point(other => other.divisor * other.divisor <= high)
+    for some_primes in later[first..end].chunks(batch_size) {
+      for i, other in some_primes { batch[i] = u32(other.divisor * other.divisor) }
+      visit(batch[..some_primes.size])
+    }
+
+    return
+  }
+
   repeated = @survey.repeated
   numbers = repeated.numbers[..repeated.numbers.size - padding]
   end = numbers.partition_point(number => number <= high)
