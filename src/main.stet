@@ -8,6 +8,7 @@ import system
 import ./memory
 import ./notation
 import ./request { Class, Listing, Modulus, Request }
+import ./sweep/plan { Plan }
 import ./totals
 import ./width { Limit, Power }
 
@@ -42,24 +43,23 @@ fn number_between(label: Str, text: Str, low: Int, high: Int) -> Int {
 
 fn total_within(asked: Request, allowance: Int) -> big.Nat {
   memory.admit(asked, allowance)
-  limit_cores(totals.table_bytes(asked), allowance)
-  totals.prime_total(asked)
+  totals.prime_total(asked, may_sweep: make_room(totals.plan_for(asked), allowance))
 }
 
-fn limit_cores(tables: totals.TableBytes, allowance: Int) {
-  if memory.most_cores(tables, allowance) is some(count) { cores.at_most(count) }
+// Returns whether there's a sweep that fits, and if so keeps to the cores that there's memory for.
+fn make_room(planned: Plan?, allowance: Int) -> Bool {
+  sweep = planned else return false
+  count = memory.cores_for(sweep, allowance) else return false
+  cores.at_most(count)
+  true
 }
 
 // Prints a line for each remainder, and then the unrestricted total, which is worked out
 // separately.
 fn print_every_class(listing: Listing, allowance: Int) {
   memory.admit_list(listing, allowance)  // before the first line
-  limit_cores(totals.listing_bytes(listing), allowance)
-  at_once = if totals.listing_plan(listing) is none {
-    none
-  } else {
-    some(totals.class_totals(listing))
-  }
+  fits_at_once = make_room(totals.listing_plan(listing), allowance)
+  at_once = if fits_at_once { some(totals.class_totals(listing)) } else { none }
 
   var sum = big.Nat.zero()
   for remainder in 0..listing.modulus {
@@ -82,7 +82,7 @@ fn print_every_class(listing: Listing, allowance: Int) {
 
 fn run(options: Options) {
   // No table is made for a request that wasn't found to fit.
-  claim before totals.prime_total(started) { memory.admit(request: started) returned _ }
+  claim before totals.prime_total(started, _) { memory.admit(request: started) returned _ }
   claim before totals.class_totals(started) { memory.admit_list(listing: started) returned _ }
 
   limit: Limit = number_between("LIMIT", options.limit, 0, width.max_limit)

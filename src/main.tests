@@ -70,11 +70,12 @@ test "a list is refused before its first line, with what its largest part needs"
   })
 }
 
-test "a list of every class at once is refused with an amount that's enough" with scenarios {
+test "a list that doesn't fit all at once goes a class at a time, with the same lines"
+    with scenarios {
   with_tool(() => {
-    refused = run_command("1e8 -m 101 --memory 17M")
-    expect refused.exit_code == 1 and refused.stdout == ""
-    (_, some(amount)) = refused.stderr.trim().cut_last(' ') else panic("it ends with the amount")
-    expect run_command("1e8 -m 101 --memory {amount}").stdout.ends_with("all 5761455\n")
+    at_once = run_command("1e8 -m 61")
+    expect at_once.stdout.ends_with("all 5761455\n")
+    expect run_command("1e8 -m 61 --memory 17M") == at_once
+    expect run_command("1e8 -m 61 --memory 16M").stderr.contains("this needs 17 MiB")
   })
 }

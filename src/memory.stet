@@ -1,6 +1,7 @@
 // Decides, before any table is made, whether a request fits in the memory that the user allows.
 import ./request { Listing, Request }
-import ./totals { TableBytes }
+import ./sweep/plan { Plan }
+import ./totals
 
 const mebibyte = 1 << 20
 
@@ -14,21 +15,28 @@ pub data Refusal { needed_mebibytes: Int, allowance: Int }
 // The need covers this many cores, whatever the machine has. Any more have to fit in what's spare.
 const counted_cores = 4
 
-fn bytes_for(tables: TableBytes) -> Int {
-  overhead_bytes + tables.shared + counted_cores * tables.per_core
+fn sweep_bytes(planned: Plan, cores: Int) -> Int {
+  overhead_bytes + planned.shared_bytes() + cores * planned.bytes_per_core()
 }
 
-fn bytes_needed(request: Request) -> Int { bytes_for(totals.table_bytes(request)) }
+// A sweep is far quicker, but a request only needs what the smaller method does.
+fn least_bytes(planned: Plan?, otherwise: Int) -> Int {
+  if planned is some(sweep) { min(sweep_bytes(sweep, counted_cores), otherwise) } else { otherwise }
+}
 
-// How many cores can work on these tables within the allowance. It's none if any number can.
-pub fn most_cores(tables: TableBytes, allowance: Int) -> Int? {
-  require bytes_for(tables) <= allowance
-  claim if result is some(count) {
-    count >= 1 and overhead_bytes + tables.shared + count * tables.per_core <= allowance
+fn bytes_needed(request: Request) -> Int {
+  least_bytes(totals.plan_for(request), overhead_bytes + totals.sieve_bytes(request))
+}
+
+// How many cores can sweep within the allowance. It's none if the sweep doesn't fit.
+pub fn cores_for(planned: Plan, allowance: Int) -> Int? {
+  claim (result is none) == (sweep_bytes(planned, counted_cores) > allowance)
+  claim if result is some(cores) {
+    cores >= counted_cores and sweep_bytes(planned, cores) <= allowance
   }
 
-  if tables.per_core == 0 { return none }
-  (allowance - overhead_bytes - tables.shared) / tables.per_core
+  if sweep_bytes(planned, counted_cores) > allowance { return none }
+  (allowance - sweep_bytes(planned, 0)) / max(planned.bytes_per_core(), 1)
 }
 
 pub fn admit(request: Request, allowance: Int) {
@@ -42,9 +50,11 @@ pub fn admit(request: Request, allowance: Int) {
   refuse_above(allowance, bytes_needed(request))
 }
 
-// A list also works out the unrestricted total, once it's done with the classes' tables.
+// A class at a time, none needs more than the one that 1 is in. A list also works out the
+// unrestricted total, once it's done with the classes' tables.
 fn list_bytes_needed(listing: Listing) -> Int {
-  max(bytes_for(totals.listing_bytes(listing)), bytes_needed(listing.whole()))
+  of_one = overhead_bytes + totals.sieve_bytes(listing.of_class(1 % listing.modulus))
+  max(least_bytes(totals.listing_plan(listing), of_one), bytes_needed(listing.whole()))
 }
 
 pub fn admit_list(listing: Listing, allowance: Int) {

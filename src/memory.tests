@@ -1,5 +1,4 @@
 import ./request { Class, unrestricted }
-import ./sieve
 import ./width { max_limit, max_power }
 
 fn table_bytes(limit: Int, power: Int, class: Class) -> Int {
@@ -7,10 +6,7 @@ fn table_bytes(limit: Int, power: Int, class: Class) -> Int {
 }
 
 fn sieve_bytes(limit: Int, power: Int, class: Class) -> Int {
-  sieve.bytes_needed(
-    Request { limit, power, class },
-    width.choose(limit, power, sieve.most_repeats),
-  )
+  totals.sieve_bytes(Request { limit, power, class })
 }
 
 test "a hundred times the limit takes ten times the memory in the sieve" {
@@ -32,11 +28,20 @@ test "no modulus takes twice what the sieve's unrestricted total does" (modulus:
   expect table_bytes(limit, 3, class) < 2 * sieve_bytes(limit, 3, unrestricted)
 }
 
+test "no request needs more than the sieve does" (
+  limit: width.Limit,
+  power: width.Power,
+  half: u8,
+) {
+  class = Class { remainder: 1, modulus: 2 * Int(half) + 2 }
+  expect table_bytes(limit, power, class) <= sieve_bytes(limit, power, class)
+}
+
 test "more cores are used just when the allowance has room for them" {
-  tables = TableBytes { shared: 1000, per_core: 100 }
-  expect most_cores(tables, bytes_for(tables)) == counted_cores
-  expect most_cores(tables, bytes_for(tables) + 199) == counted_cores + 1
-  expect most_cores(TableBytes { shared: 1000 }, 1 << 30) is none
+  planned = plan.make(1_000_000_000_000, 0, 202, none) else panic("these classes suit this limit")
+  expect cores_for(planned, sweep_bytes(planned, counted_cores) - 1) is none
+  expect cores_for(planned, sweep_bytes(planned, counted_cores)) == counted_cores
+  expect cores_for(planned, sweep_bytes(planned, 9) - 1) == 8
 }
 
 test "a class with at most one prime needs no tables" {

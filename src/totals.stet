@@ -8,9 +8,23 @@ import ./sweep/plan { Plan }
 import ./sweep/sweep
 import ./width { Width }
 
-pub fn prime_total(request: Request) -> big.Nat {
+// The answer is the same either way, but for a small limit the sieve may take less memory.
+pub fn prime_total(request: Request, may_sweep: Bool = true) -> big.Nat {
   if not needs_sieve(request) { return contribution(request, request.class.common_factor()) }
-  contribution(request, 2).add(odd_prime_total(request))
+  odd_total = if may_sweep and plan_for(request) is some(planned) {
+    sweep_totals(planned)[0]
+  } else {
+    sieve_total(request)
+  }
+
+  contribution(request, 2).add(odd_total)
+}
+
+// Returns none if there's nothing to sieve, or there are too many classes for a sweep.
+pub fn plan_for(request: Request) -> Plan? {
+  if not needs_sieve(request) { return none }
+  Request { limit, power, class } = request
+  plan.make(limit, power, class.even_modulus(), class.odd_remainder())
 }
 
 // Returns none if there are too many classes to work them all out at once.
@@ -32,24 +46,10 @@ pub fn class_totals(listing: Listing) -> List<big.Nat> {
   })
 }
 
-// The size of the tables that a total is worked out with.
-pub data TableBytes { shared: Size, per_core: Size = 0 }
-
-pub fn table_bytes(request: Request) -> TableBytes {
-  if not needs_sieve(request) { return TableBytes { shared: 0 } }
-  if plan_for(request) is some(planned) { return sweep_bytes(planned) }
-  chosen = width.choose(request.limit, request.power, sieve.most_repeats)
-  TableBytes { shared: sieve.bytes_needed(request, chosen) }
-}
-
-// A class at a time, none needs more than the one that 1 is in.
-pub fn listing_bytes(listing: Listing) -> TableBytes {
-  listing_plan(listing).map(planned => sweep_bytes(planned))
-    else table_bytes(listing.of_class(1 % listing.modulus))
-}
-
-fn sweep_bytes(planned: Plan) -> TableBytes {
-  TableBytes { shared: planned.shared_bytes(), per_core: planned.bytes_per_core() }
+// The size of the tables that `prime_total` would make without a sweep.
+pub fn sieve_bytes(request: Request) -> Size {
+  if not needs_sieve(request) { return 0 }
+  sieve.bytes_needed(request, width.choose(request.limit, request.power, sieve.most_repeats))
 }
 
 fn needs_sieve(request: Request) -> Bool {
@@ -70,19 +70,6 @@ fn is_prime(number: Int) -> Bool {
   }
 
   number >= 2
-}
-
-fn plan_for(request: Request) -> Plan? {
-  plan.make(
-    request.limit,
-    request.power,
-    request.class.even_modulus(),
-    request.class.odd_remainder(),
-  )
-}
-
-fn odd_prime_total(request: Request) -> big.Nat {
-  if plan_for(request) is some(planned) { sweep_totals(planned)[0] } else { sieve_total(request) }
 }
 
 fn sweep_totals(planned: Plan) -> List<big.Nat> {

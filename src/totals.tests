@@ -30,10 +30,7 @@ fn plain_total(primes: [Int], power: Power, remainder: Int, modulus: Int) -> big
 fn total(limit: Int, power: Int, remainder: Int, modulus: Int) -> big.Nat {
   asked = Request { limit, power, class: Class { remainder, modulus } }
   found = prime_total(asked)
-  if needs_sieve(asked) and plan_for(asked) is not none {
-    expect found == contribution(asked, 2).add(sieve_total(asked))
-  }
-
+  if plan_for(asked) is not none { expect found == prime_total(asked, may_sweep: false) }
   found
 }
 

@@ -19,6 +19,13 @@ REQUESTS = [
     "1e13 -r 1 -m 1e18",
     "1e13 -p 1 -m 6",
     "1e12 -p 3 -m 5",
+    "1e16",
+    "1e15 -p 2 -r 7 -m 10",
+    "1e14 -p 3 -r 1 -m 127",
+    "1e14 -p 16",
+    "1e13 -m 101",
+    "1e13 -m 263",
+    "1e11 -m 101",
 ]
 
 

@@ -21,6 +21,17 @@ pub fn coprime_remainders(modulus: u64) -> List<u64> {
   List.filled_by(Int(modulus / 2), half => u64(2 * half + 1)).filter(odd => odd.gcd(modulus) == 1)
 }
 
+// How many of those there are, found without listing them.
+pub fn column_count(modulus: Size) -> Size {
+  var count = modulus, rest = modulus
+  for factor in 2..=modulus.isqrt() {
+    if rest % factor == 0 { count -= count / factor }
+    while rest % factor == 0 { rest /= factor }
+  }
+
+  if rest > 1 { count - count / rest } else { count }
+}
+
 // With no `wanted` remainder, every class is.
 pub fn Classes.new(modulus: u64, wanted: u64?) -> Classes {
   require modulus >= 2, modulus % 2 == 0

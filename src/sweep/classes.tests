@@ -5,7 +5,7 @@ test "columns multiply as their classes do" (half: HalfModulus, pick: u8) {
   coprime = List.filled_by(Int(modulus), r => u64(r)).filter(r => r.gcd(modulus) == 1)
   wanted = coprime[pick % coprime.size]
   classes = Classes(modulus, wanted)
-  expect classes.remainders == coprime
+  expect classes.remainders == coprime and column_count(Int(modulus)) == coprime.size
   expect classes.wanted.map(column => coprime[column]) == [wanted]
   partners = classes.ratios_of(classes.wanted[0])
   for column, left in coprime {

@@ -42,7 +42,7 @@ pub fn make(limit: Limit, power: Power, modulus: u64, wanted: u64?) -> Plan? {
   require modulus >= 2, modulus % 2 == 0
 
   if modulus > largest_modulus { return none }
-  columns = classes.coprime_remainders(modulus).size
+  columns = classes.column_count(Int(modulus))
   if wanted is not none and columns > most_columns_for_one_class { return none }
 
   root = limit.isqrt()
@@ -124,7 +124,7 @@ pub fn Plan.largest_listed_prime(self) -> Size {
 
 // What a span keeps from one pass to the next: a row for each kind and each prime that's removed.
 fn Plan.span_bytes(self) -> Size {
-  8 * @shape().row_size() * 2 * (most_primes(@root.isqrt()) + 1)
+  8 * @shape().row_size() * (most_primes(@root.isqrt()) + most_primes(@sixth_root()) + 2)
 }
 
 // Cuts the small quotients into runs for the cores to take. The first are short because most

@@ -45,8 +45,12 @@ pub fn PrimeList.new(
   PrimeList { quotients, columns, powers, power, bits, index }
 }
 
-// At least the number of primes up to `value`, which is below 1.26 * value / ln(value).
-pub fn most_primes(value: Size) -> Size { 2 * value / max(value.bit_width() - 1, 1) }
+// At least the number of primes up to `value`, by Dusart's bound.
+pub fn most_primes(value: Size) -> Size {
+  if value < 2 { return 0 }
+  log = F64(value).ln()
+  (F64(value) / log * (1.0 + 1.2762 / log)).ceil().to_int() else panic("it's a small number")
+}
 
 pub fn bytes_needed(high: Size, power: Power, bits: PieceBits) -> Int {
   count = most_primes(high)
