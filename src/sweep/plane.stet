@@ -2,6 +2,7 @@
 // each class. The rows are cut into blocks, and a total is kept in two parts, so that removing a
 // number only changes the rest of its own block.
 import ./classes { Column }
+import ./pieces { batch_size }
 
 const block_shift = 4
 const block_rows = 1 << block_shift
@@ -14,6 +15,8 @@ pub type Plane {
   // The first is also each block's last row, but reading it from there would miss the cache.
   in_block: List<u64>,
   before_block: List<u64>,
+  // Once `spread` is called: for each half, its count less the first's.
+  by_half: List<u16> = [],
 }
 
 // A row of several columns is a whole number of vectors.
@@ -51,6 +54,7 @@ pub fn bytes_needed(most_places: Size, columns: Size) -> Int {
 pub fn Plane.clear(edit self, places: Size) {
   (@blocks, @is_flat) = (places.ceil_div(block_rows), false)
   @within_block[..@blocks * block_rows * @stride].fill(0)
+  @by_half.clear()
 }
 
 // The numbers that a batch is about. `places` has the place for each of `halves`, and `columns` is
@@ -236,6 +240,18 @@ pub simd fn Plane.absorb(edit self, higher: Plane, shift: Int) -> Bool {
   true
 }
 
+// Makes `sum` quicker for a flat plane of counts in one column, by saving it the read of `places`.
+pub simd fn Plane.spread(edit self, places: [u16]) {
+  require @is_flat, @stride == 1
+
+  @by_half.reserve_exact(places.size)
+  @by_half.grow_to(places.size, 0)
+  edit by_half = @by_half[..places.size]
+  counts = @within_block[..]
+  first = counts[0]
+  for half, place in places { by_half[half] = u16(counts[place] - first) }
+}
+
 pub fn Plane.at(self, place: Size, column: Size) -> u64 {
   within = @within_block[place * @stride + column]
   if @is_flat {
@@ -277,7 +293,20 @@ pub simd fn Plane.gather(self, spots: Spots, partners: [Column], edit values: [u
 }
 
 pub simd fn Plane.sum(self, spots: Spots, partners: [Column]) -> u64 {
+  require spots.halves.size <= batch_size
+
   var sum: u64 = 0
+  if not @by_half.is_empty() {
+    by_half = @by_half[..]
+    for i, half in spots.halves {
+      invariant sum <= i << 16
+
+      sum += by_half[half]
+    }
+
+    return sum + u64(spots.halves.size) * @within_block[0]
+  }
+
   @read_each(spots, partners, (_, value) => { sum += value })
   sum
 }

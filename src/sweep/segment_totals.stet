@@ -22,6 +22,8 @@ pub fn Shape.bytes_needed(self) -> Int {
   @limbs * plane.bytes_needed(@most_places, @columns)
     + pieces.bytes_needed(batch_size, 2 * @limbs)
     + 14 * batch_size
+    // under 2.5 halves for each
+    + (if @power == 0 and @columns == 1 { 5 * @most_places } else { 0 })
 }
 
 // Where a limb of a column's total is, in a row that `add_up` takes.
@@ -128,9 +130,13 @@ pub fn SegmentTotals.add_up(edit self, edit carried: [u64]) {
   for limb, edit one in @planes { one.add_up(edit carried.chunk(limb, stride)) }
 }
 
-// Makes reading quicker. Nothing can be removed after it.
-pub fn SegmentTotals.flatten(edit self) {
+// Makes reading quicker. Nothing can be removed after it. A segment `is_busy` if it will have more
+// lookups than it has odd numbers.
+pub fn SegmentTotals.flatten(edit self, wheel: Wheel, is_busy: Bool) {
   for edit one in @planes { one.flatten() }
+  if is_busy and @shape.power == 0 and @shape.columns == 1 {
+    @planes[0].spread(wheel.places[..@segment.half_of(@segment.top) + 1])
+  }
 
   // The totals of low values need fewer planes than those of the root.
   shift = 2 * @shape.bits

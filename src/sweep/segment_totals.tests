@@ -35,7 +35,7 @@ test "each total is that of the numbers still in, and a lookup enters it" (power
   carried[..classes.count()].fill(1000)
   totals.add_up(edit carried)
   expect shape.join<1>(carried) == totals_of(left, classes, power, segment.top)
-  if each(false, true) { totals.flatten() }
+  if each(false, true) { totals.flatten(wheel, is_busy: each(false, true)) }
 
   values = [301, 306, 307, 419, 420, 421, 600, 893]
   numbers: List<u32> = [7, 13, 17, 19, 23, 29, 31, 37]
@@ -62,7 +62,7 @@ test "planes are only merged while their totals fit in a word" {
   var totals = SegmentTotals(shape), carried = [low, (1 << 20) - 1]
   totals.start(wheel, classes, Segment { base: 0, top: 30 }, [u32(7)])
   totals.add_up(edit carried)
-  totals.flatten()
+  totals.flatten(wheel, is_busy: false)
   expect totals.in_use == planes
   expect totals.up_to<2>(wheel, 30) == shape.join<2>(carried)
 }

@@ -225,7 +225,7 @@ fn Sweep.sieve_segment<h, n>(
       @remove_multiples(segment, kind, index, edit desk)
       desk.totals.add_up(edit carried.chunk(index + 1, row_size))
     } else if index == removals {
-      desk.totals.flatten()
+      desk.totals.flatten(@factors.wheel, is_busy: segment.top <= @plan.root / 4)
     }
 
     // From here on, every value that a stage reads is below the segment.
