@@ -2,9 +2,13 @@
 
 ## Open questions
 SPEC.md is a short brief, so these are decisions that its owner may want to change.
-- **How small is "a small power"?** 0 to 16, which 1,024 bits hold at any limit. Power 0 counts.
+- **Does the "table of distinct quotients" need a stored row for each large quotient?** We took it
+  not to. For few classes, the large quotients' totals are kept as one signed sum, and the small
+  quotients' table is held a segment at a time. It still totals only quotients, sieves nothing above
+  the limit's square root, and removes one small prime at a time. Large moduli use a stored table.
+- **How small is "a small power"?** 0 to 16, which 1,088 bits hold at any limit. Power 0 counts.
 - **How far does "trillions" go?** A limit or a modulus may be up to 10^18, so that the indexes and
-  quotients fit in one machine word. Memory and patience run out before that.
+  quotients fit in one machine word.
 - **Who sets the memory allowance?** The user does, with `--memory`. It's 1 GiB otherwise, whatever
   the machine has, so that a request is accepted or refused alike everywhere.
 
@@ -14,7 +18,8 @@ SPEC.md is a short brief, so these are decisions that its owner may want to chan
 2. No total overflows, however large my limit and my power are.
 3. The totals of all the remainder classes add up to the unrestricted total.
 4. A division by a reciprocal gives just what a real division would.
-5. A run never takes more memory than I allowed, and what it takes grows with the limit's square root.
+5. A run never takes more memory than I allowed, and what it takes grows no faster than the limit's
+   square root.
 6. If my request doesn't fit, I'm told how much it needs before any work is done, and allowing that
    much is enough.
 
@@ -22,5 +27,7 @@ SPEC.md is a short brief, so these are decisions that its owner may want to chan
 - A remainder that isn't below the modulus is refused, and not reduced.
 - A class whose members share a factor holds at most one prime, so it needs no tables at any limit.
 - A list of classes is refused before its first line, with the need of its largest part.
+- A request's need is that of the sweep or the sieve, whichever is less. If only the sieve fits, it's
+  used, and a list then goes a class at a time. So a larger allowance can make a run much quicker.
 - The allowance isn't compared with what the machine has. If the machine runs out first, the program
   says so and exits with 102, unless the system kills it.

@@ -12,5 +12,14 @@ expect_total() {
 # OEIS A006880.
 expect_total 279238341033925 1e16 --memory 2G
 
-# The widest total. It was checked modulo 2^61 - 1 against a separate program.
+# OEIS A046731.
+expect_total 12212914292949226570880576733896687 1e18 --power 1
+
+# The sweep, at a limit that's too large for a float. It was checked against the sieve.
+expect_total 4270829946344465942416627031296171435899747106 12345678901234567 -p 2 -r 7 -m 10
+
+# The sieve's widest total. It came from the sweep's list of every class.
+expect_total 194021379934641874589790018060885789719670426256397556202488744417913341443784321463004248699742259371162493023367244426372822825928134674429370610447430405967222262459542406505275869539475153380895066250597438762110175771 2e13 -p 16 -r 2 -m 131
+
+# A total of 1,024 bits. It was checked modulo 2^61 - 1 against a separate program.
 expect_total 18281087671361340845349114314779127958115326921396452323223554708623176736971449227808591719335400744831724454304178121735774348887723282614184916687188280009297951153028243981971950097542961219479912888450072056024509213367474868498001 1e14 -p 16 --memory 2G
