@@ -51,15 +51,15 @@ composites from them one small prime at a time. There are two forms of that, wit
   class up to a size that grows with the limit. It keeps the large quotients' totals as one signed
   sum, and sieves the table of small quotients a segment at a time, for all classes at once. The top
   of src/sweep/sweep.stet has the method.
-- **The sieve** serves every other modulus, and takes a run for each class of a list. It keeps a row
-  for each large quotient, in just the class that's needed, so neither time nor memory grows with the
-  number of classes. The top of src/sieve.stet has the method.
+- **The sieve** serves larger moduli and tiny limits, and takes a run for each class of a list. It
+  keeps a row for each large quotient, in just the class that's needed, so neither time nor memory
+  grows with the number of classes. The top of src/sieve.stet has the method.
 
 ## What's proved
 - The chosen width holds any sum of up to R × LIMIT powers of numbers up to LIMIT, where R is 3 for
   the sieve and 16 × (K + 1)! for the sweep. The half width does the same for the limit's square root,
-  with R = 3. That the program only forms such sums isn't proved, so every operation on a total also
-  checks for overflow, and stops the program rather than wrap.
+  with R = 3. That the program only forms such sums isn't proved, so wherever a total could overflow,
+  that's also checked, and stops the program rather than wrap.
 - Dividing by an integer reciprocal gives the true quotient. The sweep's divisions in floating point
   are only tested.
 - A request or a list is refused just when its calculated need is above the allowance, the refusal

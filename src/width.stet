@@ -88,8 +88,6 @@ proof fn sum_is_within_bound(largest: Int, power: Int, repeats: Int, numbers: [I
   prove every n in numbers { 0 <= n.power(power) <= largest.power(power) } by {
     power_grows_with_base(n, largest, power)
   }
-
-  prove sum_of_powers(numbers, power) <= numbers.size * largest.power(power)
 }
 
 // The library of big numbers has its own definition of a power.

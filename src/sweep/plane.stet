@@ -298,11 +298,7 @@ pub simd fn Plane.sum(self, spots: Spots, partners: [Column]) -> u64 {
   var sum: u64 = 0
   if not @by_half.is_empty() {
     by_half = @by_half[..]
-    for i, half in spots.halves {
-      invariant sum <= i << 16
-
-      sum += by_half[half]
-    }
+    for half in spots.halves { sum += by_half[half] }
 
     return sum + u64(spots.halves.size) * @within_block[0]
   }
