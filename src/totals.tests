@@ -174,9 +174,18 @@ test "the sweep matches the sieve on any wheel, in short segments" (
   class = Class { remainder: pick % modulus, modulus }
   if class.common_factor() != 1 { return }
   asked = Request { limit, power: pick % 3, class }
-  planned = plan_for(asked) else panic("these classes suit these limits")
+
+  // The lowest limits have no plan of their own for the most classes, so all borrow the highest's.
+  planned = plan_for(Request { ..asked, limit: 30_000_000 }) else panic("these classes suit it")
   wheel = WheelSize.all[max(pick % 5, Int(planned.wheel))]
-  expect sweep_totals(Plan { ..planned, wheel, segment_turns: 3 }) == [sieve_total(asked)]
+  changed = Plan { ..planned, limit, root: limit.isqrt(), wheel, segment_turns: 3 }
+  expect sweep_totals(changed) == [sieve_total(asked)]
+}
+
+test "a limit that's too low for a sweep of its classes goes to the sieve" {
+  asked = Request { limit: 1_000_000, power: 2, class: Class { remainder: 32, modulus: 37 } }
+  expect plan_for(asked) is none
+  expect prime_total(asked) == plain_total(primes_up_to(asked.limit), 2, 32, 37)
 }
 
 test "limits beside the fifth and sixth powers of primes, where the sweep's stages change" {
