@@ -8,7 +8,9 @@ import system
 import ./memory
 import ./notation
 import ./request { Class, Listing, Modulus, Request }
+import ./sieve
 import ./sweep/plan { Plan }
+import ./sweep/sweep
 import ./totals
 import ./width { Limit, Power }
 
@@ -34,6 +36,29 @@ Options is cli.Cli {
 
 type Invalid { message: Text }
 
+// Whether the command line allows this many bytes.
+spec fn is_allowed(bytes: Int) -> Bool {
+  any cli.read<Options>(_, _, _, _, _) returned options {
+    settings.SizeBase.binary.parse_size(options.memory) is some(allowance) and bytes <= allowance
+  }
+}
+
+// Whichever method starts is one that fits what the user allowed, on the cores that it may use.
+claim before totals.sieve_total(started) { is_allowed(memory.sieve_bytes(started)) }
+
+claim before totals.sweep_totals(started) {
+  any Threads.at_most(count) returned _ { is_allowed(memory.sweep_bytes(started, count)) }
+}
+
+claim never uses sieve.odd_prime_total except [totals.sieve_total]
+claim never uses sweep.odd_prime_totals except [totals.sweep_totals]
+
+spec fn has_done_nothing() -> Bool {
+  Console.print never called
+    and totals.prime_total never called
+    and totals.class_totals never called
+}
+
 fn number_between(label: Str, text: Str, low: Int, high: Int) -> Int {
   claim if succeeds { low <= result <= high }
 
@@ -42,14 +67,15 @@ fn number_between(label: Str, text: Str, low: Int, high: Int) -> Int {
 }
 
 fn total_within(asked: Request, allowance: Int) -> big.Nat {
+  claim fails == (memory.bytes_needed(asked) > allowance)
+
   memory.admit(asked, allowance)
   totals.prime_total(asked, may_sweep: make_room(totals.plan_for(asked), allowance))
 }
 
 // Returns whether there's a sweep that fits, and if so keeps to the cores that there's memory for.
 fn make_room(planned: Plan?, allowance: Int) -> Bool {
-  sweep = planned else return false
-  count = memory.cores_for(sweep, allowance) else return false
+  count = memory.cores_for(planned else return false, allowance) else return false
   cores.at_most(count)
   true
 }
@@ -57,7 +83,11 @@ fn make_room(planned: Plan?, allowance: Int) -> Bool {
 // Prints a line for each remainder, and then the unrestricted total, which is worked out
 // separately.
 fn print_every_class(listing: Listing, allowance: Int) {
-  memory.admit_list(listing, allowance)  // before the first line
+  // Once a list is admitted, none of its parts is refused.
+  claim fails == (memory.list_bytes_needed(listing) > allowance)
+  claim if fails { has_done_nothing() }
+
+  memory.admit_list(listing, allowance)
   fits_at_once = make_room(totals.listing_plan(listing), allowance)
   at_once = if fits_at_once { some(totals.class_totals(listing)) } else { none }
 
@@ -66,6 +96,8 @@ fn print_every_class(listing: Listing, allowance: Int) {
     total = if at_once is some(all) {
       all[remainder]
     } else {
+      // The list was admitted on the sieve's need, which is the same for each class that has one.
+      prove memory.sieve_bytes(listing.of_class(remainder)) <= allowance
       total_within(listing.of_class(remainder), allowance)
     }
 
@@ -80,10 +112,22 @@ fn print_every_class(listing: Listing, allowance: Int) {
   Console.print("all {sum}")
 }
 
+spec fn allowance_in(options: Options) -> Int? {
+  settings.SizeBase.binary.parse_size(options.memory)
+}
+
 fn run(options: Options) {
   // No table is made for a request that wasn't found to fit.
   claim before totals.prime_total(started, _) { memory.admit(request: started) returned _ }
   claim before totals.class_totals(started) { memory.admit_list(listing: started) returned _ }
+
+  // It's the user's own allowance that decides, so nothing that fits it is refused.
+  claim before memory.admit(_, allowance) { allowance == allowance_in(options) }
+  claim before memory.admit_list(_, allowance) { allowance == allowance_in(options) }
+
+  // A request that's refused prints nothing and works nothing out, even if it's a list.
+  claim if fails { has_done_nothing() }
+  claim never uses Stdout except [Console.print]
 
   limit: Limit = number_between("LIMIT", options.limit, 0, width.max_limit)
   whole = Request { limit, power: options.power, class: request.unrestricted }

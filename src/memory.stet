@@ -15,17 +15,19 @@ pub data Refusal { needed_mebibytes: Int, allowance: Int }
 // The need covers this many cores, whatever the machine has. Any more have to fit in what's spare.
 const counted_cores = 4
 
-fn sweep_bytes(planned: Plan, cores: Int) -> Int {
+pub fn sweep_bytes(planned: Plan, cores: Int) -> Int {
   overhead_bytes + planned.shared_bytes() + cores * planned.bytes_per_core()
 }
+
+pub fn sieve_bytes(request: Request) -> Int { overhead_bytes + totals.sieve_bytes(request) }
 
 // A sweep is far quicker, but a request only needs what the smaller method does.
 fn least_bytes(planned: Plan?, otherwise: Int) -> Int {
   if planned is some(sweep) { min(sweep_bytes(sweep, counted_cores), otherwise) } else { otherwise }
 }
 
-fn bytes_needed(request: Request) -> Int {
-  least_bytes(totals.plan_for(request), overhead_bytes + totals.sieve_bytes(request))
+pub fn bytes_needed(request: Request) -> Int {
+  least_bytes(totals.plan_for(request), sieve_bytes(request))
 }
 
 // How many cores can sweep within the allowance. It's none if the sweep doesn't fit.
@@ -52,8 +54,8 @@ pub fn admit(request: Request, allowance: Int) {
 
 // A class at a time, none needs more than the one that 1 is in. A list also works out the
 // unrestricted total, once it's done with the classes' tables.
-fn list_bytes_needed(listing: Listing) -> Int {
-  of_one = overhead_bytes + totals.sieve_bytes(listing.of_class(1 % listing.modulus))
+pub fn list_bytes_needed(listing: Listing) -> Int {
+  of_one = sieve_bytes(listing.of_class(1 % listing.modulus))
   max(least_bytes(totals.listing_plan(listing), of_one), bytes_needed(listing.whole()))
 }
 

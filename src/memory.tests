@@ -5,13 +5,13 @@ fn table_bytes(limit: Int, power: Int, class: Class) -> Int {
   bytes_needed(Request { limit, power, class }) - overhead_bytes
 }
 
-fn sieve_bytes(limit: Int, power: Int, class: Class) -> Int {
+fn sieve_table_bytes(limit: Int, power: Int, class: Class) -> Int {
   totals.sieve_bytes(Request { limit, power, class })
 }
 
 test "a hundred times the limit takes ten times the memory in the sieve" {
-  small = sieve_bytes(10_000_000_000_000, 1, unrestricted)
-  large = sieve_bytes(1_000_000_000_000_000, 1, unrestricted)
+  small = sieve_table_bytes(10_000_000_000_000, 1, unrestricted)
+  large = sieve_table_bytes(1_000_000_000_000_000, 1, unrestricted)
   expect 999 * small < 100 * large < 1001 * small
 }
 
@@ -23,9 +23,10 @@ test "a hundred times the limit takes more memory in the sweep, but at most ten 
 
 test "no modulus takes twice what the sieve's unrestricted total does" (modulus: request.Modulus) {
   class = Class { remainder: 1 % modulus, modulus }
-  expect sieve_bytes(100_000_000, 3, class) < 2 * sieve_bytes(100_000_000, 3, unrestricted)
+  expect sieve_table_bytes(100_000_000, 3, class)
+    < 2 * sieve_table_bytes(100_000_000, 3, unrestricted)
   limit = 1_000_000_000_000
-  expect table_bytes(limit, 3, class) < 2 * sieve_bytes(limit, 3, unrestricted)
+  expect table_bytes(limit, 3, class) < 2 * sieve_table_bytes(limit, 3, unrestricted)
 }
 
 test "no request needs more than the sieve does" (
@@ -34,7 +35,7 @@ test "no request needs more than the sieve does" (
   half: u8,
 ) {
   class = Class { remainder: 1, modulus: 2 * Int(half) + 2 }
-  expect table_bytes(limit, power, class) <= sieve_bytes(limit, power, class)
+  expect table_bytes(limit, power, class) <= sieve_table_bytes(limit, power, class)
 }
 
 test "more cores are used just when the allowance has room for them" {

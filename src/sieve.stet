@@ -17,7 +17,7 @@ import ./request { Request }
 import ./series
 import ./small_totals { SmallTotals }
 import ./wide { Wide }
-import ./width { Power, Width }
+import ./width { Limit, Power }
 
 const tile_rows = 512  // few enough to stay in the cache
 const sum_parts = 256
@@ -94,9 +94,9 @@ fn start<n, h>(request: Request) -> Sieve<n, h> {
 }
 
 // The size of the tables that `start` would make.
-pub fn bytes_needed(request: Request, chosen: Width) -> Int {
-  root = u32(request.limit.isqrt())
-  modulus = request.class.even_modulus()
+pub fn bytes_needed(limit: Limit, power: Power, modulus: u64) -> Int {
+  root = u32(limit.isqrt())
+  chosen = width.choose(limit, power, most_repeats)
   row_count = layers.count(root, modulus)
   row_bytes = 8 * (2 + chosen.words)
   row_count * row_bytes

@@ -49,7 +49,7 @@ pub fn class_totals(listing: Listing) -> List<big.Nat> {
 // The size of the tables that `prime_total` would make without a sweep.
 pub fn sieve_bytes(request: Request) -> Size {
   if not needs_sieve(request) { return 0 }
-  sieve.bytes_needed(request, width.choose(request.limit, request.power, sieve.most_repeats))
+  sieve.bytes_needed(request.limit, request.power, request.class.even_modulus())
 }
 
 fn needs_sieve(request: Request) -> Bool {
