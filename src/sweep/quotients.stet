@@ -1,5 +1,7 @@
 // Finds where quotients are in a segment, a batch at a time. Each answer is what `half_of` gives
-// for the quotient.
+// for the quotient. The divisions are in floating point, since vectors can't divide integers.
+part proofs/quotients
+
 import ../width { Limit }
 import ./wheel { Segment }
 
@@ -7,36 +9,81 @@ import ./wheel { Segment }
 // looking it up panics.
 const far = 1 << 30
 
-// Up to here a float holds the dividend exactly. A quotient that isn't whole is then too far below
-// the next whole number to be rounded up to it.
-const largest_float_dividend = 1 << 53
+// Turns a rough quotient into the true one. The nearest whole number is that or one more, and the
+// sign of what it leaves tells which. So little is left that the low 32 bits are enough.
+inline fn corrected(rough: F64, dividend: Int, divisor: u32) -> i32 {
+  claim -1 <= result <= far
+  claim if is_near(rough, dividend, divisor) { result == dividend / divisor }
+
+  nearest = i32((rough + 0.5).to_int_clamped(0, far))
+  rest = i32.wrap(dividend) -% nearest *% i32.wrap(divisor)
+  proof if is_near(rough, dividend, divisor) {
+    prove dividend / divisor <= nearest <= dividend / divisor + 1
+    sign_tells(dividend, nearest, divisor)
+  }
+
+  nearest + (rest >> 31)
+}
+
+spec fn is_near(rough: F64, dividend: Int, divisor: u32) -> Bool {
+  dividend >= 0
+    and 1 <= divisor <= far
+    and dividend / divisor < far
+    and F64(dividend / divisor) - 0.1 <= rough <= F64(dividend / divisor) + 1.1
+}
 
 // For divisors that are each used too seldom to earn a reciprocal.
 pub simd fn divide_by_each(dividend: Limit, divisors: [u32], segment: Segment, edit halves: [i32]) {
-  require halves.size == divisors.size
-
-  if dividend > largest_float_dividend {
-    for i, divisor in divisors { halves[i] = i32(segment.half_of(dividend / divisor)) }
-    return
+  require halves.size == divisors.size, segment.base < segment.top < far
+  claim every i, divisor in divisors {
+    if 1 <= divisor <= far and segment.has(dividend / divisor) {
+      halves[i] == segment.half_of(dividend / divisor)
+    }
   }
 
-  first = F64(segment.base + 1)
-  for i, divisor in divisors {
-    halves[i] = i32((F64(dividend) / F64(divisor) - first).to_int_clamped(-far, far)) >> 1
+  first = i32(segment.base + 1)
+  for i, divisor in divisors { halves[i] = (small_quotient(dividend, divisor) - first) >> 1 }
+}
+
+inline fn small_quotient(dividend: Limit, divisor: u32) -> i32 {
+  claim -1 <= result <= far
+  claim if 1 <= divisor <= far and dividend / divisor < far { result == dividend / divisor }
+
+  proof if 1 <= divisor <= far and dividend / divisor < far { division_is_near(dividend, divisor) }
+  corrected(F64(dividend) / F64(i32.wrap(divisor)), dividend, divisor)
+}
+
+const longest_segment = 1 << 20
+
+// Divides whole numbers by one prime, by multiplying with its reciprocal. With a half added, each
+// true answer is at least 1 / (4 * prime) from a whole number. That's more than the roundings can
+// move it, while it's in the segment.
+pub simd fn divide_each(dividends: [F64], prime: Size, segment: Segment, edit halves: [i32]) {
+  require halves.size == dividends.size, 1 <= prime <= 1 << 20
+  require segment.base < segment.top <= segment.base + longest_segment
+  require prime * (segment.top + 1) <= 1 << 50
+  claim every i, dividend in dividends {
+    every whole: Size {
+      if identical(dividend, F64(whole)) and segment.has(whole / prime) {
+        halves[i] == segment.half_of(whole / prime)
+      }
+    }
+  }
+
+  (first, reciprocal) = (F64(prime * (segment.base + 1)), 0.5 / F64(prime))
+  for i, dividend in dividends { halves[i] = half_by_reciprocal(dividend, first, reciprocal) }
+  prove every whole: Size {
+    if segment.has(whole / prime) {
+      half_by_reciprocal(F64(whole), first, reciprocal) == segment.half_of(whole / prime)
+    }
+  } by {
+    start = prime * (segment.base + 1)
+    roundings_are_harmless(whole, start, prime, segment.half_of(whole / prime))
   }
 }
 
-// Divides whole numbers below 2^52 by one prime, by multiplying with its reciprocal. With a half
-// added, each true answer is at least 1 / (4 * prime) from a whole number. That's far more than the
-// two roundings can move it, while it's in the segment.
-pub simd fn divide_each(dividends: [F64], prime: Size, segment: Segment, edit halves: [i32]) {
-  require halves.size == dividends.size, 1 <= prime <= 1 << 20, prime * segment.top < 1 << 52
-
-  first = F64(prime * (segment.base + 1)) - 0.5
-  reciprocal = 0.5 / F64(prime)
-  for i, dividend in dividends {
-    halves[i] = i32(((dividend - first) * reciprocal).to_int_clamped(-far, far))
-  }
+inline fn half_by_reciprocal(dividend: F64, first: F64, reciprocal: F64) -> i32 {
+  i32(((dividend - first + 0.5) * reciprocal).to_int_clamped(-far, far))
 }
 
 pub const most_periods = far - 1
@@ -52,20 +99,44 @@ pub simd fn split_by_period(
 ) {
   require wholes.size == divisors.size, halves.size == divisors.size, 2 <= period < 1 << 23
   require divisors.is_empty() or limit / divisors[0] / period <= most_periods
-
-  if limit > largest_float_dividend {
-    for i, divisor in divisors {
-      quotient = limit / divisor
-      (wholes[i], halves[i]) = (u32(quotient / period), i32((quotient % period + 1) >> 1))
+  claim every i, divisor in divisors {
+    if divisors[0] <= divisor <= far {
+      wholes[i] == limit / divisor / period and halves[i] == (limit / divisor % period + 1) / 2
     }
-
-    return
   }
 
-  for i, divisor in divisors {
-    quotient = (F64(limit) / F64(divisor)).floor()
-    whole = (quotient / F64(period)).floor()
-    wholes[i] = u32(whole.to_int_clamped(0, far))
-    halves[i] = i32((quotient - whole * F64(period) + 1.0).to_int_clamped(-far, far)) >> 1
+  for i, divisor in divisors { (wholes[i], halves[i]) = split(limit, divisor, period) }
+  prove every divisor in divisors {
+    if divisors[0] <= divisor { limit / divisor / period <= most_periods }
+  } by {
+    prove limit / divisor <= limit / divisors[0]
   }
+}
+
+inline fn split(limit: Limit, divisor: u32, period: Size) -> (u32, i32) {
+  proved require 2 <= period < 1 << 23
+  claim if 1 <= divisor <= far and limit / divisor / period <= most_periods {
+    result.0 == limit / divisor / period and result.1 == (limit / divisor % period + 1) / 2
+  }
+
+  spec is_in_range = 1 <= divisor <= far and limit / divisor / period <= most_periods
+  (periods, beyond) = (limit / period, limit % period)
+  reciprocal = 1.0 / F64(i32.wrap(divisor))
+  proof if is_in_range {
+    either_order(limit, divisor, period)
+    first_guess_is_near(periods, divisor)
+  }
+
+  whole = corrected(F64(periods) * reciprocal, periods, divisor)
+  periods_left = i32.wrap(periods) -% whole *% i32.wrap(divisor)
+  proof if is_in_range {
+    prove whole == periods / divisor
+    low_bits_are_enough(periods, whole, divisor)
+    prove periods_left == periods % divisor
+    second_guess_is_near(periods_left, period, beyond, divisor)
+  }
+
+  rough = (F64(periods_left) * F64(period) + F64(beyond)) * reciprocal
+  rest = corrected(rough, Int(periods_left) * period + beyond, divisor)
+  (u32.wrap(whole), (rest + 1) >> 1)
 }

@@ -1,5 +1,7 @@
 type Small = Int where 1 <= it < 1_000_000_000
 
+const largest_float_dividend = 1 << 53
+
 fn expect_exact(divisor: Int, quotient: Int) {
   var found = [i32(0)]
   for dividend in [divisor * quotient - 1, divisor * quotient, divisor * quotient + divisor - 1] {
@@ -23,6 +25,10 @@ test "dividends beside the largest that a float holds" {
 }
 
 test "a dividend may be too large for a Size" { expect_exact(72_057_595, 999_999_999) }
+
+test "the largest limit, whose float is off by up to 64" {
+  expect_exact(each(999_999_937, 999_999_999, 1_000_000_000), each(999_999_998, 999_999_999))
+}
 
 type Prime = Int where 3 <= it <= 1_000_000
 
@@ -49,5 +55,16 @@ test "a quotient splits into whole periods and a rest" (
   for limit in [divisor * quotient, divisor * quotient + divisor - 1] {
     split_by_period(limit, [u32(divisor)], period, edit wholes, edit halves)
     expect wholes[0] == quotient / period and halves[0] == (quotient % period + 1) / 2
+  }
+}
+
+test "a split is exact for the most periods, and where a float can't hold the limit" {
+  (divisor, period) = each((1, 4_000_037), (13, 60_060), (999_999_937, 2310), (999_999_937, 2))
+  whole = min(most_periods, width.max_limit / divisor / period - 1)
+  quotient = whole * period + each(0, 1, period - 1)
+  var wholes = [u32(0)], halves = [i32(0)]
+  for limit in [divisor * quotient, divisor * quotient + divisor - 1] {
+    split_by_period(limit, [u32(divisor)], period, edit wholes, edit halves)
+    expect wholes[0] == whole and halves[0] == (quotient % period + 1) / 2
   }
 }
