@@ -1,7 +1,7 @@
 // Answers a request: deals with the primes that sieving leaves out, and runs the sweep at the right
 // width, or the sieve if there are too many classes for that.
 import big
-import ./request { Listing, Request }
+import ./request { Class, Listing, Request }
 import ./sieve
 import ./sweep/classes
 import ./sweep/plan { Plan }
@@ -58,18 +58,63 @@ fn needs_sieve(request: Request) -> Bool {
 
 // What one number adds to the total.
 fn contribution(request: Request, number: Int) -> big.Nat {
+  require number >= 0
+  claim result.value()
+    == if number <= request.limit
+        and number % request.class.modulus == request.class.remainder
+        and is_a_prime(number) {
+          big.power(number, request.power)
+        } else {
+          0
+        }
+
   counts = number <= request.limit and request.class.has(number) and is_prime(number)
   if counts { big.Nat.from_u64(u64(number)).pow(request.power) } else { big.Nat.zero() }
 }
 
 fn is_prime(number: Int) -> Bool {
   require number >= 0
+  claim result == is_a_prime(number)
 
   for factor in 2..=number.isqrt() {
+    invariant every smaller in 2..factor { number % smaller != 0 }
+
     if number % factor == 0 { return false }
   }
 
+  proof small_factors_are_enough(number, number.isqrt())
   number >= 2
+}
+
+spec fn is_a_prime(number: Int) -> Bool {
+  number >= 2 and every factor in 2..number { number % factor != 0 }
+}
+
+proof fn small_factors_are_enough(number: Int, root: Int) {
+  require root >= 0,
+    number < (root + 1) * (root + 1),
+    every factor in 2..root + 1 { number % factor != 0 }
+  claim every factor in 2..number { number % factor != 0 } by {
+    if number % factor == 0 and factor > root {
+      other = number / factor
+      prove number == other * factor
+      prove 2 <= other <= root
+      prove number % other == 0
+    }
+  }
+}
+
+// So a class whose members share a factor needs no sieving.
+pub proof fn only_the_common_factor_can_be_prime(class: Class, number: Size) {
+  require class.common_factor() != 1, number % class.modulus == class.remainder
+  claim if is_a_prime(number) { number == class.common_factor() }
+
+  factor = class.common_factor()
+  times = number / class.modulus * (class.modulus / factor) + class.remainder / factor
+  prove class.modulus == class.modulus / factor * factor
+    and class.remainder == class.remainder / factor * factor
+  prove number == times * factor
+  prove number % factor == 0
 }
 
 fn sweep_totals(planned: Plan) -> List<big.Nat> {

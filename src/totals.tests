@@ -1,4 +1,4 @@
-import ./request { Class, unrestricted }
+import ./request { unrestricted }
 import ./sweep/wheel { WheelSize }
 import ./width { Power, max_limit, max_power }
 
