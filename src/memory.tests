@@ -45,6 +45,15 @@ test "more cores are used just when the allowance has room for them" {
   expect cores_for(planned, sweep_bytes(planned, 9) - 1) == 8
 }
 
+test "the allowances that test/memory.py tries are the least that start a sweep" {
+  (power, modulus, mebibytes) = each((0, 1009, 207), (1, 2310, 57), (0, 2310, 76))
+  listing = Listing { limit: 1_000_000_000_000, power, modulus }
+  planned = totals.listing_plan(listing) else panic("these classes suit this limit")
+  expect cores_for(planned, mebibytes * mebibyte) is not none
+  expect cores_for(planned, (mebibytes - 1) * mebibyte) is none
+  admit_list(listing, (mebibytes - 1) * mebibyte)
+}
+
 test "a class with at most one prime needs no tables" {
   expect table_bytes(max_limit, max_power, Class { remainder: 2, modulus: 4 }) == 0
 }

@@ -1,5 +1,5 @@
 #!/usr/bin/env python3
-"""Checks that the amount in a refusal is what the built program, $PROGRAM, really needs."""
+"""Checks that the built program, $PROGRAM, keeps within the allowance at which a method starts."""
 import os
 import re
 import subprocess
@@ -26,6 +26,15 @@ REQUESTS = [
     "1e13 -m 101",
     "1e13 -m 263",
     "1e11 -m 101",
+    "1e16 -p 1 -m 1",  # Two sweeps in a row, of which the second can't reuse all the first's memory.
+]
+
+# These are admitted on the sieve's need, and switch to a sweep at this many MiB.
+# src/memory.tests checks that a mebibyte less wouldn't.
+SWITCHES = [
+    ("1e12 -m 1009", 207),
+    ("1e12 -p 1 -m 2310", 57),
+    ("1e12 -m 2310", 76),
 ]
 
 
@@ -49,3 +58,10 @@ for request in REQUESTS:
     assert peak <= needed, "it took more than it was allowed"
     # Pages of zeros that are never written are allocated, but the system does not count them.
     assert needed <= 1.2 * peak + OVERHEAD_MIB, "it asked for much more than it took"
+
+for request, allowed in SWITCHES:
+    needed = needed_mib(request.split())
+    peak = peak_mib([*request.split(), "--memory", f"{allowed}M"])
+    print(f"{request}: asked for {needed} MiB, was allowed {allowed}, and took {peak:.1f}")
+    assert needed < allowed, "it's admitted on the sweep's need, so it doesn't switch"
+    assert peak <= allowed, "it took more than it was allowed"
