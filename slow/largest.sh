@@ -23,3 +23,6 @@ expect_total 1940213799346418745897900180608857897196704262563975562024887444179
 
 # A total of 1,024 bits. It was checked modulo 2^61 - 1 against a separate program.
 expect_total 18281087671361340845349114314779127958115326921396452323223554708623176736971449227808591719335400744831724454304178121735774348887723282614184916687188280009297951153028243981971950097542961219479912888450072056024509213367474868498001 1e14 -p 16 --memory 2G
+
+# Both sides of each higher limit where a total takes more words. It takes about four minutes.
+stet run "$(dirname "$0")/../test/edges.stet" -- slow

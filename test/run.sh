@@ -34,6 +34,12 @@ expect_total 1969010951627476847191575795481213855470055031633835730242271544897
 expect_total 24739954287740860 1e18
 expect_total 1376110854313351899159632866552 1e16 --power 1
 
+# OEIS A007053, at the last limit below which a float holds every number. The nearest primes are
+# 2^53 - 111 and 2^53 + 5.
+expect_total 252252704148403 9007199254740880
+expect_total 252252704148404 2^53
+expect_total 252252704148405 9007199254740997
+
 # A challenge author's reference answers. These came from the sieve, and the sweep now gives them.
 expect_total 29844570422669 1e15
 expect_total 157589260710736940541561021 1e14 -p 1
