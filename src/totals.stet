@@ -118,6 +118,8 @@ pub proof fn only_the_common_factor_can_be_prime(class: Class, number: Size) {
 }
 
 fn sweep_totals(planned: Plan) -> List<big.Nat> {
+  proved require planned.is_sound()
+
   match planned.width {
     :bits64 => sweep_at<1, 1>(planned)
     :bits128 => sweep_at<2, 1>(planned)
@@ -134,6 +136,7 @@ fn sweep_totals(planned: Plan) -> List<big.Nat> {
 
 fn sweep_at<n, h>(planned: Plan) -> List<big.Nat> {
   proved require n == planned.width.words and h == planned.width.half_words
+  proved require planned.is_sound()
 
   sweep.odd_prime_totals<n, h>(planned)
 }

@@ -26,13 +26,13 @@ pub table Width | words: Size | half_words: Size {
 }
 
 // No sum of numbers up to the limit's square root takes one more often than this.
-const half_repeats = 3
+pub const half_repeats = 3
 
-spec fn bound(largest: Int, power: Int, repeats: Int) -> Int {
+pub spec fn bound(largest: Int, power: Int, repeats: Int) -> Int {
   repeats * largest * largest.power(power)
 }
 
-spec fn holds(words: Int, value: Int) -> Bool { 0 <= value < 2.power(64 * words) }
+pub spec fn holds(words: Int, value: Int) -> Bool { 0 <= value < 2.power(64 * words) }
 
 fn bound_bits(largest: Limit, power: Power, repeats: Repeats) -> Int {
   claim result >= 0 and 0 <= bound(largest, power, repeats) < 2.power(result)

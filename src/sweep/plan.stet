@@ -6,6 +6,7 @@ import ./ledger
 import ./pieces { PieceBits, batch_size }
 import ./plane
 import ./prime_list { most_primes }
+import ./quotients
 import ./segment_totals { Shape }
 import ./wheel { Segment, WheelSize }
 import ./wheel_sums
@@ -37,9 +38,20 @@ pub data Plan {
   segment_turns: Size,
 }
 
+// What a sweep relies on. The lemmas below say why that's enough.
+pub spec fn Plan.is_sound(self) -> Bool {
+  @root == @limit.isqrt()
+    and @limit >= 4
+    and 1 <= @segment_turns
+    and @segment_turns * @wheel.turn_places <= most_segment_places
+}
+
 // Returns none if the request has too many classes for its limit.
 pub fn make(limit: Limit, power: Power, modulus: u64, wanted: u64?) -> Plan? {
   require modulus >= 2, modulus % 2 == 0
+  claim if result is some(plan) {
+    plan.is_sound() and plan.limit == limit and plan.power == power and plan.modulus == modulus
+  }
 
   if modulus > largest_modulus { return none }
   columns = classes.column_count(Int(modulus))
@@ -149,9 +161,16 @@ pub inline fn Plan.each_segment(self, span: Segment, turns: Size, visit: fn(Segm
 }
 
 pub fn Plan.cube_root(self) -> Size {
+  claim result * result * result <= @limit < (result + 1) * (result + 1) * (result + 1)
+
   var root = 0
   for bit in reverse 0..20 {
-    if (root | (1 << bit)).pow(3) <= @limit { root |= 1 << bit }
+    spec beyond = root + (1 << bit)
+
+    invariant root >= 0 and root * root * root <= @limit < beyond * beyond * beyond
+
+    larger = root + (1 << bit)
+    if larger * larger * larger <= @limit { root = larger }
   }
 
   root
@@ -184,4 +203,52 @@ pub fn Plan.bytes_per_core(self) -> Size {
     + 6 * @wheel_turns() * @wheel.turn_places
     + (14 + 8 * @width.half_words) * batch_size
     + @span_bytes()
+}
+
+// However a plane's total is made up, of a limb for each of the wheel's places up to the root and
+// one more, it fits in a word.
+pub proof fn no_plane_overflows(plan: Plan, limbs: [u64]) {
+  require plan.is_sound(),
+    limbs.size <= (plan.root / plan.wheel.turn + 1) * plan.wheel.turn_places + 1
+  require every limb in limbs { limb < pieces.place(2, plan.shape().bits) }
+  claim limbs.sum() < 1 << 64
+}
+
+// So no power is cut short.
+pub proof fn limbs_hold_every_power(plan: Plan, number: Size) {
+  require plan.is_sound(), number <= plan.root
+  claim number.power(plan.power) < pieces.place(2 * plan.shape().limbs, plan.shape().bits)
+
+  bits = plan.shape().bits
+  power_grows_with_base(number, plan.root, plan.power)
+  power_grows_with_exponent(
+    2,
+    bits * pieces.count(u32(plan.root), plan.power, bits),
+    bits * (2 * plan.shape().limbs),
+  )
+}
+
+// A place in the wheel's table takes 16 bits, and so does a busy segment's count, which is at most
+// 1 for each place. The table covers any segment.
+pub proof fn places_fit_in_16_bits(plan: Plan) {
+  require plan.is_sound()
+  claim plan.wheel_turns() * plan.wheel.turn_places <= u16.max_value()
+  claim plan.shape().most_places <= u16.max_value()
+  claim plan.wheel_turns() > max(plan.segment_turns, plan.survey_turns())
+
+  cases plan.wheel
+}
+
+// Any stage's prime and any segment are within what the floating-point divisions are proved for.
+pub proof fn floats_are_in_range(plan: Plan, prime: Size, segment: Segment) {
+  require plan.is_sound(), 1 <= prime <= plan.cube_root()
+  require segment.base
+    < segment.top
+    <= min(segment.base + plan.segment_turns * plan.wheel.turn, plan.root)
+  claim quotients.can_divide(prime, segment)
+
+  prove plan.root <= 1_000_000_000
+  prove prime <= 1_000_000
+
+  cases plan.wheel
 }

@@ -55,13 +55,17 @@ inline fn small_quotient(dividend: Limit, divisor: u32) -> i32 {
 
 const longest_segment = 1 << 20
 
+pub inline fn can_divide(prime: Size, segment: Segment) -> Bool {
+  segment.base < segment.top <= min(segment.base + longest_segment, far - 1)
+    and 1 <= prime <= 1 << 20
+    and prime * (segment.top + 1) <= 1 << 50
+}
+
 // Divides whole numbers by one prime, by multiplying with its reciprocal. With a half added, each
 // true answer is at least 1 / (4 * prime) from a whole number. That's more than the roundings can
 // move it, while it's in the segment.
 pub simd fn divide_each(dividends: [F64], prime: Size, segment: Segment, edit halves: [i32]) {
-  require halves.size == dividends.size, 1 <= prime <= 1 << 20
-  require segment.base < segment.top <= segment.base + longest_segment
-  require prime * (segment.top + 1) <= 1 << 50
+  require halves.size == dividends.size, can_divide(prime, segment)
   claim every i, dividend in dividends {
     every whole: Size {
       if identical(dividend, F64(whole)) and segment.has(whole / prime) {

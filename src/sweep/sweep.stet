@@ -60,6 +60,8 @@ type Desk<n> { ledger: Ledger<n>, totals: SegmentTotals, sifted: Sifted, batch: 
 // Returns a total for the wanted class, or for each remainder that shares no factor with the
 // modulus.
 pub fn odd_prime_totals<n, h>(plan: Plan) -> List<big.Nat> {
+  proved require plan.is_sound()
+
   classes = Classes(u64(plan.modulus), plan.wanted)
   wheel = Wheel(plan.wheel, plan.wheel_turns())
   factors = Factors(wheel, u64(plan.modulus), plan.largest_cofactor(), plan.root)
