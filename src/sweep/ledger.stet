@@ -25,7 +25,7 @@ pub fn Factor.negated<h>(self) -> Factor<h> {
 // counts can be multiplied by, so that the counts are added as they lie, and sorted out only at the
 // end.
 pub type Ledger<n> {
-  sums: List<Wide<n>>,
+  pub readonly sums: List<Wide<n>>,
   tallies: List<u64>,  // for each sign, what counts once and then what counts twice
   stride: Size,
 }

@@ -11,8 +11,7 @@ import ./segment_totals { Shape }
 import ./wheel { Segment, WheelSize }
 import ./wheel_sums
 
-// A bound on the terms in any one sum, for each number up to the limit. The most are in the
-// starting totals, which have limit / 2d for each odd d up to the root: under 6 limits in all.
+// A bound on the terms in any one sum, for each number up to the limit. pairs.stet has the proof.
 const most_repeats = 16
 
 // Every row has a column for each class, so with more than this, one class is quicker by itself.
@@ -42,6 +41,10 @@ pub data Plan {
 pub spec fn Plan.is_sound(self) -> Bool {
   @root == @limit.isqrt()
     and @limit >= 4
+    and width.holds(
+      @width.words,
+      width.bound(@limit, @power, 16 * wheel_sums.factorial(@power + 1)),
+    )
     and 1 <= @segment_turns
     and @segment_turns * @wheel.turn_places <= most_segment_places
 }
@@ -212,6 +215,19 @@ pub proof fn no_plane_overflows(plan: Plan, limbs: [u64]) {
     limbs.size <= (plan.root / plan.wheel.turn + 1) * plan.wheel.turn_places + 1
   require every limb in limbs { limb < pieces.place(2, plan.shape().bits) }
   claim limbs.sum() < 1 << 64
+
+  terms = (plan.root / plan.wheel.turn + 1) * plan.wheel.turn_places + 1
+  largest = pieces.place(2, plan.shape().bits)
+  prove terms <= u32.max_value() by { cases plan.wheel }
+  prove terms * largest < 1 << 64
+  sum_is_small(limbs, largest, terms)
+}
+
+proof fn sum_is_small(limbs: [u64], largest: Int, terms: Int) {
+  require largest >= 0, limbs.size <= terms, every limb in limbs { limb <= largest }
+  claim limbs.sum() <= terms * largest
+
+  prove limbs.sum() <= limbs.size * largest
 }
 
 // So no power is cut short.

@@ -62,11 +62,25 @@ type Desk<n> { ledger: Ledger<n>, totals: SegmentTotals, sifted: Sifted, batch: 
 pub fn odd_prime_totals<n, h>(plan: Plan) -> List<big.Nat> {
   proved require plan.is_sound()
 
+  (sweep, before_span) = prepare<n, h>(plan)
+  spans = plan.spans()
+  var totals = sweep.outside_spans<n>().balances(sweep.classes)
+  ledger.add_balances(edit totals, sweep.survey.start)
+  parts = parallel.filled_by(
+    spans.size,
+    i => sweep.sieve_span<n>(spans[i], before_span[i]).balances(sweep.classes),
+  )
+  for part in parts { ledger.add_balances(edit totals, part) }
+
+  totals.map(total => if total.negative { panic("a total is negative") } else { total.magnitude })
+}
+
+// Also returns the small totals where each span begins.
+fn prepare<n, h>(plan: Plan) -> (Sweep<h>, List<Survivors<u64>>) {
   classes = Classes(u64(plan.modulus), plan.wanted)
   wheel = Wheel(plan.wheel, plan.wheel_turns())
   factors = Factors(wheel, u64(plan.modulus), plan.largest_cofactor(), plan.root)
-  spans = plan.spans()
-  var found = survey.run<n, h>(plan, classes, factors, spans)
+  var found = survey.run<n, h>(plan, classes, factors, plan.spans())
   before_span = found.before_span.take()
   cube_root = plan.cube_root()
   stages = list_stages<h>(plan, classes, factors, cube_root)
@@ -81,14 +95,7 @@ pub fn odd_prime_totals<n, h>(plan: Plan) -> List<big.Nat> {
     plan.largest_listed_prime(),
   )
   sweep = Sweep { plan, classes, factors, survey: found, stages, primes, sixth_root, cube_root }
-
-  var totals = sweep.outside_spans<n>()
-  ledger.add_balances(edit totals, sweep.survey.start)
-  for part in parallel.filled_by(spans.size, i => sweep.sieve_span<n>(spans[i], before_span[i])) {
-    ledger.add_balances(edit totals, part)
-  }
-
-  totals.map(total => if total.negative { panic("a total is negative") } else { total.magnitude })
+  (sweep, before_span)
 }
 
 fn list_stages<h>(
@@ -136,7 +143,7 @@ inline fn Sweep.row<h>(self, rows: [Wide<h>], removed: Size) -> [Wide<h>] {
 }
 
 // The terms that don't depend on a lookup.
-fn Sweep.outside_spans<h, n>(self) -> List<big.Integer> {
+fn Sweep.outside_spans<h, n>(self) -> Ledger<n> {
   var ledger = Ledger<n>(@classes, @plan.power)
   (plus, minus) = (Factor.unit<h>(:plus), Factor.unit<h>(:minus))
   for index in @stage_count(:even)..@survey.removed.size / @plan.columns {
@@ -165,7 +172,7 @@ fn Sweep.outside_spans<h, n>(self) -> List<big.Integer> {
     }
   }
 
-  ledger.balances(@classes)
+  ledger
 }
 
 // A row of totals with just one number in it.
@@ -189,7 +196,7 @@ fn Sweep.numbers_removed<h>(self, index: Size) -> List<Wide<h>> {
 }
 
 // `carried` has the totals up to the span's base.
-fn Sweep.sieve_span<h, n>(self, span: Segment, take carried: Survivors<u64>) -> List<big.Integer> {
+fn Sweep.sieve_span<h, n>(self, span: Segment, take carried: Survivors<u64>) -> Ledger<n> {
   var desk = Desk {
     ledger: Ledger<n>(@classes, @plan.power),
     totals: SegmentTotals(@plan.shape()),
@@ -206,7 +213,7 @@ fn Sweep.sieve_span<h, n>(self, span: Segment, take carried: Survivors<u64>) -> 
     @enter_late_primes(segment, edit desk)
   })
 
-  desk.ledger.balances(@classes)
+  take desk.ledger
 }
 
 // Takes the segment's survivors of one kind through every stage.

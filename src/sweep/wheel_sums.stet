@@ -14,10 +14,23 @@ import ./quotients
 import ./wheel { WheelSize }
 
 // Every sum comes out multiplied by this.
-pub fn scale(power: Power) -> u64 { factorial(power + 1) }
+pub fn scale(power: Power) -> u64 {
+  claim result == factorial(power + 1)
 
-fn factorial(number: Size) -> u64 {
-  if number == 0 { 1 } else { u64(number) * factorial(number - 1) }
+  var product: u64 = 1
+  for number in 1..power + 2 {
+    invariant product == factorial(number - 1)
+
+    product *= u64(number)
+  }
+
+  product
+}
+
+pub spec fn factorial(number: Int) -> Int {
+  claim result >= 1
+
+  if number <= 0 { 1 } else { number * factorial(number - 1) }
 }
 
 pub fn period(size: WheelSize, modulus: Size) -> Size {
@@ -112,7 +125,23 @@ pub fn WheelSums.new<n, h>(
 
 // A value up to which the scaled sums fit in this many words.
 fn largest_within(words: Size, power: Power) -> Int {
-  1 << min((64 * words - scale(power).bit_width()) / (power + 1), 62)
+  require words >= 1
+  claim width.holds(words, width.bound(result, power, factorial(power + 1)))
+
+  scale_bits = scale(power).bit_width()
+  bits = min((64 * words - scale_bits) / (power + 1), 62)
+  proof {
+    shift_is_power(bits)
+    shift_is_power(scale_bits)
+    power_of_power(2, bits, power + 1)
+    power_of_sum(2, scale_bits, bits * (power + 1))
+    power_grows_with_exponent(2, scale_bits + bits * (power + 1), 64 * words)
+    prove factorial(power + 1) < Int(2).power(scale_bits)
+    prove factorial(power + 1) * Int(2).power(bits * (power + 1))
+      < Int(2).power(scale_bits) * Int(2).power(bits * (power + 1))
+  }
+
+  1 << bits
 }
 
 fn Polynomials.new<n>(
