@@ -30,12 +30,22 @@ pub inline fn Selection.has(self, code: Code) -> Bool { (code & @mask) -% @low <
 
 // The numbers of one kind, apart from 1, that are left once `removed` primes have been dealt with.
 pub fn survivors_of(kind: Kind, removed: Size) -> Selection {
+  claim every code: Code {
+    result.has(code)
+      == (code / 4096 == Int(kind)
+        and if code % 4096 == never_removed { kind is :odd } else { code % 4096 > removed })
+  }
+
   last = if kind is :odd { never_removed } else { never_removed - 1 }
   low = u16(min(removed + 1, never_removed))
   Selection { mask: u16.max_value(), low: u16(Int(kind) << kind_shift) + low, span: last + 1 - low }
 }
 
 pub fn all_survivors(removed: Size) -> Selection {
+  claim every code: Code {
+    result.has(code) == (code % 4096 == never_removed or code % 4096 > removed)
+  }
+
   low = u16(min(removed + 1, never_removed))
   Selection { mask: rank_mask, low, span: never_removed + 1 - low }
 }

@@ -310,35 +310,87 @@ pub simd fn Plane.sum(self, spots: Spots, partners: [Column]) -> u64 {
 // Adds each spot's whole row to the row of `tallies` that `products` gives for its column.
 pub simd fn Plane.tally(self, spots: Spots, products: [Column], edit tallies: [u64]) {
   require @stride % 8 == 0
+  claim every at in 0..tallies.size {
+    tallies[at] == (old tallies)[at] + @tallied(spots, products, spots.halves.size, at)
+  }
 
   // Numbers below 2^62 can't overflow when three are added, so checking that of every part, once at
   // the end, is as good as checking each carry.
   var seen = [u64(0); 8]
   stride = @stride
   for i, half in spots.halves {
+    invariant if are_safe(seen) {
+      every at in 0..tallies.size {
+        tallies[at] == (old tallies)[at] + @tallied(spots, products, i, at)
+      }
+    }
+
     place = spots.places[half]
     edit sums = tallies.chunk(products[spots.columns[i]], stride)
     within = @within_block.chunk(place, stride)
     if @is_flat {
-      for group in 0..stride / 8 {
-        for k in 0..8 { seen[k] |= sums[8 * group + k] | within[8 * group + k] }
-        for k in 0..8 {
-          sums[8 * group + k] = sums[8 * group + k] +% within[8 * group + k]
-        }
-      }
+      add_parts(edit sums, within, _ => 0, edit seen)
     } else {
       before = @before_block.chunk(place >> block_shift, stride)
-      for group in 0..stride / 8 {
-        at = 8 * group
-        for k in 0..8 { seen[k] |= sums[at + k] | within[at + k] | before[at + k] }
-        for k in 0..8 {
-          sums[at + k] = sums[at + k] +% within[at + k] +% before[at + k]
-        }
-      }
+      add_parts(edit sums, within, at => before[at], edit seen)
     }
   }
 
   var all_seen: u64 = 0
   for k in 0..8 { all_seen |= seen[k] }
   if all_seen >= 1 << 62 { panic("a tally came near to overflowing") }
+}
+
+spec fn are_safe(seen: [u64; 8]) -> Bool {
+  every k in 0..8 { seen[k] < 1 << 62 }
+}
+
+// The exact total in a row and a column.
+spec fn Plane.total(self, place: Int, column: Int) -> Int {
+  before = if @is_flat {
+    0
+  } else {
+    Int(@before_block.get(place / block_rows * @stride + column) else 0)
+  }
+
+  Int(@within_block.get(place * @stride + column) else 0) + before
+}
+
+// What the first `count` spots add to one tally.
+spec fn Plane.tallied(self, spots: Spots, products: [Column], count: Int, at: Int) -> Int {
+  if count <= 0 { return 0 }
+  place = spots.places.get(spots.halves.get(count - 1) else 0) else 0
+  column = at - (products.get(spots.columns.get(count - 1) else 0) else 0) * @stride
+  @tallied(spots, products, count - 1, at)
+    + if 0 <= column < @stride { @total(place, column) } else { 0 }
+}
+
+inline fn add_parts(
+  edit sums: [u64],
+  within: [u64],
+  before: pure fn(Int) -> u64,
+  edit seen: [u64; 8],
+) {
+  proved require sums.size % 8 == 0, within.size == sums.size
+  claim if are_safe(seen) {
+    are_safe(old seen)
+      and every at in 0..sums.size { sums[at] == (old sums)[at] + within[at] + before(at) }
+  }
+
+  for group in 0..sums.size / 8 {
+    invariant every at in 8 * group..sums.size { sums[at] == (old sums)[at] }
+    invariant if are_safe(seen) {
+      are_safe(old seen)
+        and every at in 0..8 * group { sums[at] == (old sums)[at] + within[at] + before(at) }
+    }
+
+    first = 8 * group
+    for k in 0..8 {
+      seen[k] |= sums[first + k] | within[first + k] | before(first + k)
+    }
+
+    for k in 0..8 {
+      sums[first + k] = sums[first + k] +% within[first + k] +% before(first + k)
+    }
+  }
 }
