@@ -63,6 +63,8 @@ fn odd_prime_factors(modulus: u64, largest: u32) -> List<Int> {
 
 // How many odd numbers up to `largest` none of these odd primes divides.
 fn coprime_count(largest: Int, primes: [Int]) -> Size {
+  claim result <= (largest + 1) / 2
+
   [prime, ..] = primes else return (largest + 1) / 2
   coprime_count(largest, primes[1..]) - coprime_count(largest / prime, primes[1..])
 }

@@ -2,6 +2,7 @@
 import ./request { Listing, Request }
 import ./sweep/plan { Plan }
 import ./totals
+import ./width { Limit }
 
 const mebibyte = 1 << 20
 
@@ -26,7 +27,14 @@ fn least_bytes(planned: Plan?, otherwise: Int) -> Int {
   if planned is some(sweep) { min(sweep_bytes(sweep, counted_cores), otherwise) } else { otherwise }
 }
 
+// The need grows no faster than the limit's square root, whatever the power and the modulus are.
+spec fn is_within_root(bytes: Int, limit: Limit) -> Bool {
+  bytes <= 16 * mebibyte + 240 * (limit.isqrt() + 1)
+}
+
 pub fn bytes_needed(request: Request) -> Int {
+  claim is_within_root(result, request.limit)
+
   least_bytes(totals.plan_for(request), sieve_bytes(request))
 }
 
@@ -55,6 +63,8 @@ pub fn admit(request: Request, allowance: Int) {
 // A class at a time, none needs more than the one that 1 is in. A list also works out the
 // unrestricted total, once it's done with the classes' tables.
 pub fn list_bytes_needed(listing: Listing) -> Int {
+  claim is_within_root(result, listing.limit)
+
   of_one = sieve_bytes(listing.of_class(1 % listing.modulus))
   max(least_bytes(totals.listing_plan(listing), of_one), bytes_needed(listing.whole()))
 }

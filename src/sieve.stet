@@ -95,6 +95,8 @@ fn start<n, h>(request: Request) -> Sieve<n, h> {
 
 // The size of the tables that `start` would make.
 pub fn bytes_needed(limit: Limit, power: Power, modulus: u64) -> Int {
+  claim result <= 240 * (limit.isqrt() + 1)
+
   root = u32(limit.isqrt())
   chosen = width.choose(limit, power, most_repeats)
   row_count = layers.count(root, modulus)
