@@ -26,3 +26,7 @@ expect_total 1828108767136134084534911431477912795811532692139645232322355470862
 
 # Both sides of each higher limit where a total takes more words. It takes about four minutes.
 stet run "$(dirname "$0")/../test/edges.stet" -- slow
+
+# Six classes are the fewest that go to tallies, so theirs are the largest. The run checks that they
+# add up.
+[ "$("$PROGRAM" 1e18 -m 7 | tail -n 1)" = "all 24739954287740860" ] || { echo "1e18 -m 7 differs"; exit 1; }

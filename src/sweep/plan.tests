@@ -22,3 +22,31 @@ test "more classes take a smaller wheel, and too many have no plan" {
   expect make(1000, 0, 2018, none) is none
   expect make(limit, 0, 1_000_000_000_000_000_000, none) is none
 }
+
+type HalfModulus = u64 where 1 <= it <= 600
+
+test "any plan's spans cover the small quotients once, from multiples of the turn" (
+  limit: Limit,
+  power: Power,
+  half: HalfModulus,
+) {
+  plan = make(limit, power, 2 * half, none) else return
+  var covered = 0
+  for span in plan.spans() {
+    expect span.base == covered and span.base % plan.wheel.turn == 0 and span.base < span.top
+    covered = span.top
+  }
+
+  expect covered == limit.isqrt()
+}
+
+// Only the row count keeps the period short enough for `split_by_period`, and the largest limit
+// leaves the most to that.
+test "every modulus that has a plan has a period and columns that the sweep can index" {
+  set_time_limit(120s)
+  for modulus in 2..=largest_modulus by 2 {
+    plan = make(width.max_limit, 0, u64(modulus), none) else continue
+    expect wheel_sums.period(plan.wheel, modulus) < 1 << 23
+    expect plane.stride_for(plan.columns) <= u16.max_value()
+  }
+}

@@ -1,3 +1,6 @@
+import big
+import ./plan
+
 type SmallPower = Int where 0 <= it <= 3
 
 const segment = Segment { base: 300, top: 893 }
@@ -65,4 +68,52 @@ test "planes are only merged while their totals fit in a word" {
   totals.flatten(wheel, is_busy: false)
   expect totals.in_use == planes
   expect totals.up_to<2>(wheel, 30) == shape.join<2>(carried)
+}
+
+// The last whole segment below the root, with every number of the wheel still in.
+fn fullest_segment(planned: plan.Plan, wheel: Wheel) -> (Segment, List<u32>) {
+  length = planned.segment_turns * wheel.size.turn
+  base = (planned.root / length - 1) * length
+  numbers = wheel.numbers[..planned.segment_places()].map(number => number + u32(base))
+  (Segment { base, top: base + length }, numbers)
+}
+
+test "a busy segment counts every place of the longest segment" {
+  usual = plan.make(width.max_limit, 0, 2, 1) else panic("one class suits this limit")
+  planned = each(usual, plan.Plan { ..usual, wheel: :primes_to_2, segment_turns: 32 * 1024 })
+  (wheel, classes) = (Wheel(planned.wheel, planned.wheel_turns()), Classes(2, 1))
+  (last, numbers) = fullest_segment(planned, wheel)
+  var totals = SegmentTotals(planned.shape()), carried = [u64(wheel.count_up_to(last.base))]
+  totals.start(wheel, classes, last, numbers)
+  totals.add_up(edit carried)
+  totals.flatten(wheel, is_busy: true)
+
+  var entered = Ledger<1>(classes, 0)
+  batch = numbers[..batch_size]
+  totals.look_up(wheel, classes, Factor.unit<1>(:plus), batch, edit entered, (edit halves) => {
+    halves.fill(i32(last.half_of(last.top)))
+  })
+
+  expect entered.sums[0].to_word() == batch_size * wheel.count_up_to(last.top)
+}
+
+test "the planes hold a last segment, with the most that could be carried into it" {
+  // Each is the last root before the pieces get smaller, or the largest of all.
+  root = each(5_045_039, 20_184_779, 80_739_119, 322_961_099, 1_000_000_000)
+  planned = plan.make(root * root, 16, 2, 1) else panic("one class suits these limits")
+  shape = planned.shape()
+  next = plan.make(min((root + 1) * (root + 1), width.max_limit), 16, 2, 1)
+  expect root == 1_000_000_000 or next?.shape().bits == shape.bits - 1
+
+  (wheel, classes) = (Wheel(planned.wheel, planned.wheel_turns()), Classes(2, 1))
+  (last, numbers) = fullest_segment(planned, wheel)
+  most = u64(wheel.count_up_to(last.base)) * ((u64(1) << (2 * shape.bits)) - 1)
+  var totals = SegmentTotals(shape), carried = List.filled(shape.row_size(), most)
+  var expected = shape.join<10>(carried)[0].to_nat()
+  for number in numbers { expected = expected.add(big.Nat.from_u64(number).pow(16)) }
+
+  totals.start(wheel, classes, last, numbers)
+  totals.add_up(edit carried)
+  totals.flatten(wheel, is_busy: true)
+  expect totals.up_to<10>(wheel, last.top)[0].to_nat() == expected
 }
