@@ -164,6 +164,30 @@ test "the sweep at the widest totals" {
   }
 }
 
+// The last limit of each width, from `low` and below `high`.
+fn last_limits(power: Power, repeats: width.Repeats, low: Int, high: Int) -> List<Int> {
+  if width.choose(low, power, repeats) == width.choose(high, power, repeats) { return [] }
+  if high == low + 1 { return [low] }
+  middle = (low + high) / 2
+  last_limits(power, repeats, low, middle) + last_limits(power, repeats, middle, high)
+}
+
+// test/edges.stet can only have the sieve total one class of many, which leaves far more room.
+test "the sieve's unrestricted total, at the last limit of each width and the first of the next" {
+  set_time_limit(120s)
+  power = each(1..=max_power)
+  limits = last_limits(power, sieve.most_repeats, 2, 3_000_000_000)
+  expect not limits.is_empty()
+  for last in limits {
+    for limit in [last, last + 1] {
+      found = total(limit, power, 0, 1)
+      if limit <= 60_000 {
+        expect found == plain_total(primes_up_to(limit), power, 0, 1)
+      }
+    }
+  }
+}
+
 type MediumLimit = Int where 1_000_000 <= it <= 30_000_000
 
 test "the sweep matches the sieve on any wheel, in short segments" (
