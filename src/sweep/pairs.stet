@@ -1,9 +1,9 @@
 // Why the sweep's width is enough. This is only proofs.
 //
 // Each term of a sweep's sums is (d * x)^power, for an odd d up to the root and an odd x up to
-// limit / d. The starting totals take each such pair at most once, times (power + 1)!. A stage's
-// terms are pairs too, in which the stage's prime is the least factor of x, so no two stages share
-// one, and a stage takes each at most twice. sweep.tests checks the sums that it really forms.
+// limit / d. The starting totals take each such pair at most once, times (power + 1)!, and the
+// stages' sums come to at most twice all the pairs. Those two facts about the code aren't proved:
+// survey.tests and sweep.tests check them on the sums that it really forms.
 import ../width
 import ./plan { Plan }
 import ./wheel_sums { factorial }
