@@ -68,6 +68,7 @@ fn number_between(label: Str, text: Str, low: Int, high: Int) -> Int {
 
 fn total_within(asked: Request, allowance: Int) -> big.Nat {
   claim fails == (memory.bytes_needed(asked) > allowance)
+  claim before totals.sieve_total(started) { memory.sieve_bytes(started) <= allowance }
 
   memory.admit(asked, allowance)
   totals.prime_total(asked, may_sweep: make_room(totals.plan_for(asked), allowance))
