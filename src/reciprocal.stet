@@ -47,12 +47,6 @@ pub inline fn Multiplier.times(self, value: u64) -> u64 {
   spec estimate = value.mul_high(@ratio)
   proof estimate_is_close(value, @factor, @modulus, @ratio, estimate)
   prove rest == value * @factor - estimate * @modulus
-  proof remainder_is_unique(
-    value * @factor,
-    @modulus,
-    estimate + Int(rest >= @modulus),
-    min(rest, rest -% @modulus),
-  )
   min(rest, rest -% @modulus)
 }
 

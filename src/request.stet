@@ -42,19 +42,4 @@ pub proof fn odd_members_are_one_class(class: Class, number: Size) {
   require class.common_factor() == 1
   claim (number % class.even_modulus() == class.odd_remainder())
     == (number % 2 == 1 and number % class.modulus == class.remainder)
-
-  (modulus, turns) = (class.modulus, number / class.modulus)
-  prove modulus % 2 == 1 or class.remainder % 2 == 1
-  prove number == turns * modulus + number % modulus
-  if modulus % 2 == 0 {
-    prove number == 2 * (turns * (modulus / 2)) + number % modulus
-  } else {
-    prove number == turns / 2 * (2 * modulus) + turns % 2 * modulus + number % modulus
-    prove number % (2 * modulus) == turns % 2 * modulus + number % modulus by {
-      cases turns % 2 == 0
-    }
-
-    prove number == 2 * (turns / 2 * modulus) + number % (2 * modulus)
-    cases turns % 2 == 0
-  }
 }

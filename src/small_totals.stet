@@ -38,7 +38,6 @@ pub fn bytes_needed(largest: u32, modulus: u64, words: Size) -> Int {
   claim result <= 20 * words * (largest + 1)
 
   Shape { entries, columns, blocks } = shape(largest, modulus)
-  prove blocks * columns <= 2 * entries
   8 * words * (entries + 2 * blocks * columns)
 }
 

@@ -77,8 +77,6 @@ fn is_prime(number: Int) -> Bool {
   claim result == is_a_prime(number)
 
   for factor in 2..=number.isqrt() {
-    invariant every smaller in 2..factor { number % smaller != 0 }
-
     if number % factor == 0 { return false }
   }
 
@@ -97,8 +95,6 @@ proof fn small_factors_are_enough(number: Int, root: Int) {
   claim every factor in 2..number { number % factor != 0 } by {
     if number % factor == 0 and factor > root {
       other = number / factor
-      prove number == other * factor
-      prove 2 <= other <= root
       prove number % other == 0
     }
   }
@@ -110,10 +106,6 @@ pub proof fn only_the_common_factor_can_be_prime(class: Class, number: Size) {
   claim if is_a_prime(number) { number == class.common_factor() }
 
   factor = class.common_factor()
-  times = number / class.modulus * (class.modulus / factor) + class.remainder / factor
-  prove class.modulus == class.modulus / factor * factor
-    and class.remainder == class.remainder / factor * factor
-  prove number == times * factor
   prove number % factor == 0
 }
 

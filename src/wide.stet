@@ -38,7 +38,6 @@ pub inline fn of<n>(value: u64) -> Wide<n> {
 
   var words = [u64(0); n]
   words[0] = value
-  proof rest_are_zeros(words, 1, n)
   Wide { words }
 }
 
@@ -123,7 +122,6 @@ inline fn add_row<n, b>(
     invariant low(words, n) + place(at + done) * carry
       == low(old words, n) + place(at) * factor * low(right.words, done)
     invariant (lost == 0) == (old lost == 0 and every k in kept..j { right.words[k] == 0 })
-    invariant every k in at + b..n { words[k] == (old words)[k] }
 
     if at + j < n {
       spec (before, carried) = (words, carry)
@@ -143,7 +141,6 @@ pub inline fn product<n, a, b>(left: Wide<a>, right: Wide<b>) -> Wide<n> {
   claim result.value() == left.value() * right.value()
 
   var words = [u64(0); n], lost: u64 = 0
-  proof rest_are_zeros(words, 0, n)
   for i in 0..a {
     invariant every k in (if i == 0 { 0 } else { i + b })..n { words[k] == 0 }
     invariant has_or_lost(low(words, n), lost, low(left.words, i) * right.value(), n)
@@ -285,7 +282,6 @@ pub inline fn of_i128<n>(value: i128) -> Wide<n> {
     (words[0], words[min(n, 2) - 1]) = (u64.wrap(value), u64(value >> 64))
   }
 
-  proof rest_are_zeros(words, min(n, 2), n)
   Wide { words }
 }
 
@@ -293,7 +289,6 @@ pub inline fn Wide.to_word<n>(self) -> u64 {
   claim result == @value()
 
   if self != of<n>(@words[0]) {
-    proof higher_word_counts(@words, n)
     out_of_range(proof_only(Exact { value: @value() }), 1, "a number doesn't fit in a word")
   }
 
@@ -336,7 +331,6 @@ pub inline fn Wide.scaled<n>(self, numerator: u64, denominator: u64) -> Wide<n> 
   spec exact = @value() * numerator
   (whole, beyond) = @times_plus_with_carry(numerator, of<n>(0))
   if beyond >= denominator {
-    prove exact >= place(n) * denominator
     out_of_range(proof_only(Exact { value: exact / denominator }), n, "a scaled number overflowed")
   }
 
@@ -351,13 +345,11 @@ pub inline fn Wide.scaled<n>(self, numerator: u64, denominator: u64) -> Wide<n> 
     proof division_step(before, words, i, n, denominator, carried, carry)
   }
 
-  proof quotient_is_unique(exact, denominator, low(words, n), carry)
   Wide { words }
 }
 
 pub fn Wide.to_nat<n>(self) -> big.Nat {
   claim result.value() == @value()
 
-  proof agrees_with_big(@words, n)
   big.Nat.from_limbs(@words)
 }

@@ -19,7 +19,6 @@ proof fn estimate_is_close(value: u64, factor: u64, modulus: Divisor, ratio: u64
 
   short = (1 << 64) * factor - ratio * modulus
   dropped = value * ratio % (1 << 64)
-  prove (1 << 64) * (value * factor - estimate * modulus) == value * short + dropped * modulus
   prove 0 <= value * short < (1 << 64) * modulus
   prove 0 <= dropped * modulus < (1 << 64) * modulus
 }

@@ -6,11 +6,6 @@ proof fn same_low(a: [u64], b: [u64], count: Int) {
   claim low(a, count) == low(b, count)
 }
 
-proof fn rest_are_zeros(words: [u64], count: Int, end: Int) {
-  require 0 <= count <= end <= words.size, every k in count..end { words[k] == 0 }
-  claim low(words, end) == low(words, count)
-}
-
 proof fn word_and_carry(index: Int, word: Int, carry: Int, total: Int) {
   require index >= 0, word + (1 << 64) * carry == total
   claim place(index) * word + place(index + 1) * carry == place(index) * total
@@ -55,15 +50,7 @@ proof fn rest_adds(words: [u64], count: Int, end: Int) {
   if end > count {
     rest_adds(words, count, end - 1)
     places_grow(count, end - 1)
-    prove words[end - 1] == 0 or place(end - 1) * words[end - 1] >= place(end - 1)
   }
-}
-
-proof fn higher_word_counts(words: [u64], count: Int) {
-  require 1 <= count <= words.size
-  claim low(words, count) >= place(1) or every k in 1..count { words[k] == 0 }
-
-  rest_adds(words, 1, count)
 }
 
 // Either the words have the exact total, or something was lost and the total doesn't fit.
@@ -90,7 +77,6 @@ proof fn row_step(
     == low(before, before.size) + place(at + j) * carried - place(at) * factor * low(right, j)
 
   one_word_changed(before, after, at + j, before.size)
-  word_and_carry(at + j, after[at + j], carry, factor * right[j] + before[at + j] + carried)
   places_multiply(at, j)
 }
 
@@ -116,18 +102,11 @@ proof fn row_added(
 
   claim has_or_lost(after, lost, start + low(left, i + 1) * low(right, right.size), n)
 
-  weight = place(i) * left[i]
   left_out = low(right, right.size) - low(right, kept)
   rest_adds(right, kept, right.size)
-  prove low(left, i + 1) * low(right, right.size)
-    == low(left, i) * low(right, right.size) + weight * low(right, kept) + weight * left_out
-  prove weight * low(right, kept) >= 0 and weight * left_out >= 0
-  prove beyond == 0 or place(n) * beyond >= place(n)
   if left_out > 0 {
     places_multiply(i, kept)
     places_grow(n, i + kept)
-    prove weight >= place(i)
-    prove weight * left_out >= place(i) * place(kept)
   }
 }
 
@@ -146,26 +125,4 @@ proof fn division_step(
     == (low(before, n) - low(before, i + 1)) * divisor
       + place(i + 1) * carried
       + place(i) * before[i]
-
-  one_word_changed(before, after, i, n)
-  same_low(before, after, i)
-  word_and_carry(i, before[i], carried, after[i] * divisor + carry)
-}
-
-proof fn quotient_is_unique(dividend: Int, divisor: Int, quotient: Int, rest: Int) {
-  require quotient >= 0, 0 <= rest < divisor, dividend == quotient * divisor + rest
-  claim dividend / divisor == quotient
-}
-
-proof fn agrees_with_big(words: [u64], count: Int) {
-  require 0 <= count <= words.size
-  decreases count
-  claim low(words, count) == big.limbs_value(words[..count])
-    and place(count) == big.place_value(2 * count)
-
-  if count > 0 {
-    agrees_with_big(words, count - 1)
-    big.prefix_value_step(words, count - 1)
-    big.limb_place_value(count - 1)
-  }
 }

@@ -32,13 +32,12 @@ pub proof fn no_sum_of_pairs_overflows(plan: Plan) {
 
   (limit, power, count) = (plan.limit, plan.power, (plan.root + 1) / 2)
   prove plan.root <= 1_000_000_000
-  prove 2 * plan.root <= limit
   each_term_is_small(limit, count, power)
   pairs_are_few(limit, count, 29)
+
+  // Twice this is the plan's `most_repeats`.
   prove pair_count(limit, count) <= 8 * limit
   prove all_terms(limit, count, power) <= 8 * limit * limit.power(power)
-  prove factorial(power + 1) * all_terms(limit, count, power)
-    <= factorial(power + 1) * (8 * limit * limit.power(power))
 }
 
 spec fn pair_count(limit: Int, count: Int) -> Int {
@@ -74,7 +73,6 @@ proof fn each_term_is_small(limit: Int, count: Int, power: Int) {
     power_grows_with_base(d * (limit / d), limit, power)
     prove d.power(power) * odd_powers(terms, power)
       <= d.power(power) * (terms * (limit / d).power(power))
-    prove terms * (d * (limit / d)).power(power) <= terms * limit.power(power)
   }
 }
 
@@ -87,10 +85,7 @@ proof fn pairs_are_few(limit: Int, count: Int, doublings: Int) {
   if doublings > 0 {
     half = Int(2).power(doublings - 1)
     pairs_are_few(limit, min(count, half), doublings - 1)
-    if count > half {
-      later_pairs(limit, half, count)
-      prove (count - half) * (limit / (2 * half)) <= half * (limit / (2 * half))
-    }
+    if count > half { later_pairs(limit, half, count) }
   }
 }
 

@@ -20,7 +20,6 @@ pub fn bits_for(terms: u32) -> PieceBits {
   claim terms * Int(2).power(2 * result) < 1 << 64
 
   bits = min((64 - terms.bit_width()) / 2, most_bits)
-  proof room_for_terms(terms, bits)
   bits
 }
 
@@ -96,7 +95,6 @@ pub inline fn Powers.weights(self, first: Size, rows: Size) -> Weights {
 pub inline fn Powers.limb(self, limb: Size, size: Size) -> ([Piece], [Piece]) {
   claim every i in 0..size { result.0[i] + (result.1[i] << @bits) < place(2, @bits) }
 
-  proof two_pieces_make_a_limb(@bits)
   (@pieces[2 * limb * @stride..][..size], @pieces[(2 * limb + 1) * @stride..][..size])
 }
 
@@ -122,8 +120,6 @@ pub simd fn Powers.fill(edit self, numbers: [u32], rows: Size) {
   // Each round multiplies by the numbers once more, and its last carries become new pieces.
   var in_use = 0
   for exponent in min(@power, 1)..=@power {
-    invariant are_within(@pieces, bits)
-    invariant in_use == (if exponent <= 1 { 0 } else { count(largest, exponent - 1, bits) })
     invariant every i in 0..size {
       if exponent <= 1 {
         carries[i] == Int(numbers[i]).power(exponent)
@@ -135,13 +131,7 @@ pub simd fn Powers.fill(edit self, numbers: [u32], rows: Size) {
       }
     }
 
-    spec (first_pieces, first_carries) = (@pieces, carries)
     multiply(edit @pieces, stride, bits, in_use, numbers, edit carries)
-    prove every i in 0..size {
-      if numbers[i] <= largest {
-        with_carry(@pieces, stride, bits, i, in_use, carries) == Int(numbers[i]).power(exponent)
-      }
-    }
 
     needed = if exponent == @power { rows } else { count(largest, exponent, bits) }
     proof enough_rows(largest, exponent, bits, in_use, needed)
@@ -153,7 +143,6 @@ pub simd fn Powers.fill(edit self, numbers: [u32], rows: Size) {
       }
     } by {
       power_grows_with_base(numbers[i], largest, exponent)
-      prove carries[i] == 0 or place(needed, bits) * carries[i] >= place(needed, bits)
     }
 
     in_use = needed
@@ -189,12 +178,7 @@ inline fn multiply(
 
   size = numbers.size
   for row in 0..rows {
-    invariant are_within(pieces, bits)
     invariant every at in row * stride..pieces.size { pieces[at] == (old pieces)[at] }
-    invariant every i, number in numbers {
-      with_carry(pieces, stride, bits, i, row, carries)
-        == joined(old pieces, stride, bits, i, row) * number + (old carries)[i]
-    }
 
     spec (before, carried) = (pieces, carries)
     multiply_row(edit pieces[row * stride..row * stride + size], bits, numbers, edit carries)
@@ -251,12 +235,6 @@ inline fn spill(
 
   size = carries.size
   for row in first..end {
-    invariant are_within(pieces, bits)
-    invariant every i in 0..size {
-      with_carry(pieces, stride, bits, i, row, carries)
-        == with_carry(old pieces, stride, bits, i, first, old carries)
-    }
-
     spec (before, carried) = (pieces, carries)
     spill_row(edit pieces[row * stride..row * stride + size], bits, edit carries)
     prove every i in 0..size {
@@ -309,16 +287,6 @@ pub simd fn add_products(weights: Weights, values: [u64], edit sums: [i128]) {
   }
 
   for row in 0..weights.rows {
-    invariant every other in 0..sums.size {
-      sums[other]
-        == (old sums)[other]
-          + if other < row {
-            dot(weights.pieces, other * weights.stride, values, values.size)
-          } else {
-            0
-          }
-    }
-
     sums[row] += sum_of_products(weights.pieces, row * weights.stride, values)
   }
 }
@@ -332,10 +300,7 @@ inline fn sum_of_products(all: [Piece], first: Size, values: [u64]) -> i128 {
   var low: u64 = 0, high: u64 = 0
   for i in 0..values.size {
     invariant low <= u64(i) * 0x3f_ffff_ffff_ffff and high <= u64(i) * 0x3f_ffff_ffff_ffff
-    invariant low + (1 << 32) * high == dot(all, first, values, i)
 
-    prove values[i] * pieces[i]
-      == (values[i] & 0xffff_ffff) * pieces[i] + (1 << 32) * ((values[i] >> 32) * pieces[i])
     low += (values[i] & 0xffff_ffff) * pieces[i]
     high += (values[i] >> 32) * pieces[i]
   }
@@ -352,11 +317,7 @@ pub inline fn join<n>(sums: [i128], bits: PieceBits) -> Wide<n> {
   claim result.value() == spaced(sums, bits)
 
   var total = wide.of<n>(0)
-  for at, sum in reverse sums {
-    invariant total.value() == spaced(sums[at..], bits)
-
-    total = total.times_plus(1 << bits, wide.of_i128<n>(sum))
-  }
+  for sum in reverse sums { total = total.times_plus(1 << bits, wide.of_i128<n>(sum)) }
 
   total
 }

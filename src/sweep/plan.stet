@@ -218,7 +218,7 @@ pub proof fn no_plane_overflows(plan: Plan, limbs: [u64]) {
 
   terms = (plan.root / plan.wheel.turn + 1) * plan.wheel.turn_places + 1
   largest = pieces.place(2, plan.shape().bits)
-  prove terms <= u32.max_value() by { cases plan.wheel }
+  prove terms <= u32.max_value()
   prove terms * largest < 1 << 64
   sum_is_small(limbs, largest, terms)
 }
@@ -226,8 +226,6 @@ pub proof fn no_plane_overflows(plan: Plan, limbs: [u64]) {
 proof fn sum_is_small(limbs: [u64], largest: Int, terms: Int) {
   require largest >= 0, limbs.size <= terms, every limb in limbs { limb <= largest }
   claim limbs.sum() <= terms * largest
-
-  prove limbs.sum() <= limbs.size * largest
 }
 
 // So no power is cut short.
@@ -251,8 +249,6 @@ pub proof fn places_fit_in_16_bits(plan: Plan) {
   claim plan.wheel_turns() * plan.wheel.turn_places <= u16.max_value()
   claim plan.shape().most_places <= u16.max_value()
   claim plan.wheel_turns() > max(plan.segment_turns, plan.survey_turns())
-
-  cases plan.wheel
 }
 
 // Any stage's prime and any segment are within what the floating-point divisions are proved for.
@@ -265,6 +261,4 @@ pub proof fn floats_are_in_range(plan: Plan, prime: Size, segment: Segment) {
 
   prove plan.root <= 1_000_000_000
   prove prime <= 1_000_000
-
-  cases plan.wheel
 }

@@ -379,10 +379,6 @@ inline fn add_parts(
 
   for group in 0..sums.size / 8 {
     invariant every at in 8 * group..sums.size { sums[at] == (old sums)[at] }
-    invariant if are_safe(seen) {
-      are_safe(old seen)
-        and every at in 0..8 * group { sums[at] == (old sums)[at] + within[at] + before(at) }
-    }
 
     first = 8 * group
     for k in 0..8 {

@@ -17,10 +17,7 @@ inline fn corrected(rough: F64, dividend: Int, divisor: u32) -> i32 {
 
   nearest = i32((rough + 0.5).to_int_clamped(0, far))
   rest = i32.wrap(dividend) -% nearest *% i32.wrap(divisor)
-  proof if is_near(rough, dividend, divisor) {
-    prove dividend / divisor <= nearest <= dividend / divisor + 1
-    sign_tells(dividend, nearest, divisor)
-  }
+  proof if is_near(rough, dividend, divisor) { sign_tells(dividend, nearest, divisor) }
 
   nearest + (rest >> 31)
 }
@@ -112,8 +109,6 @@ pub simd fn split_by_period(
   for i, divisor in divisors { (wholes[i], halves[i]) = split(limit, divisor, period) }
   prove every divisor in divisors {
     if divisors[0] <= divisor { limit / divisor / period <= most_periods }
-  } by {
-    prove limit / divisor <= limit / divisors[0]
   }
 }
 
@@ -133,12 +128,7 @@ inline fn split(limit: Limit, divisor: u32, period: Size) -> (u32, i32) {
 
   whole = corrected(F64(periods) * reciprocal, periods, divisor)
   periods_left = i32.wrap(periods) -% whole *% i32.wrap(divisor)
-  proof if is_in_range {
-    prove whole == periods / divisor
-    low_bits_are_enough(periods, whole, divisor)
-    prove periods_left == periods % divisor
-    second_guess_is_near(periods_left, period, beyond, divisor)
-  }
+  proof if is_in_range { second_guess_is_near(periods_left, period, beyond, divisor) }
 
   rough = (F64(periods_left) * F64(period) + F64(beyond)) * reciprocal
   rest = corrected(rough, Int(periods_left) * period + beyond, divisor)

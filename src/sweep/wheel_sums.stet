@@ -18,11 +18,7 @@ pub fn scale(power: Power) -> u64 {
   claim result == factorial(power + 1)
 
   var product: u64 = 1
-  for number in 1..power + 2 {
-    invariant product == factorial(number - 1)
-
-    product *= u64(number)
-  }
+  for number in 1..power + 2 { product *= u64(number) }
 
   product
 }
@@ -132,11 +128,9 @@ fn largest_within(words: Size, power: Power) -> Int {
   bits = min((64 * words - scale_bits) / (power + 1), 62)
   proof {
     shift_is_power(bits)
-    shift_is_power(scale_bits)
     power_of_power(2, bits, power + 1)
     power_of_sum(2, scale_bits, bits * (power + 1))
     power_grows_with_exponent(2, scale_bits + bits * (power + 1), 64 * words)
-    prove factorial(power + 1) < Int(2).power(scale_bits)
     prove factorial(power + 1) * Int(2).power(bits * (power + 1))
       < Int(2).power(scale_bits) * Int(2).power(bits * (power + 1))
   }

@@ -1,21 +1,7 @@
 // Why pieces hold a whole power, and leave room in a word.
 part of pieces
 
-proof fn below_bit_width(number: u32) {
-  claim number < Int(2).power(number.bit_width())
-
-  shift_is_power(number.bit_width())
-}
-
-proof fn room_for_terms(terms: u32, bits: Int) {
-  require bits >= 0, terms.bit_width() + 2 * bits <= 64
-  claim terms * Int(2).power(2 * bits) < 1 << 64
-
-  below_bit_width(terms)
-  power_of_sum(2, terms.bit_width(), 2 * bits)
-  power_grows_with_exponent(2, terms.bit_width() + 2 * bits, 64)
-  shift_is_power(64)
-}
+proof fn below_bit_width(number: u32) { claim number < Int(2).power(number.bit_width()) }
 
 proof fn power_has_few_bits(number: u32, power: Int, bits: Int) {
   require power >= 0, bits >= 1, power * number.bit_width() <= bits
@@ -25,16 +11,12 @@ proof fn power_has_few_bits(number: u32, power: Int, bits: Int) {
     below_bit_width(number)
     power_grows_strictly(number, Int(2).power(number.bit_width()), power)
     power_of_power(2, number.bit_width(), power)
-    power_grows_with_exponent(2, number.bit_width() * power, bits)
   }
 }
 
 proof fn power_grows_strictly(low: Int, high: Int, exponent: Int) {
   require 0 <= low < high, exponent >= 1
   claim low.power(exponent) < high.power(exponent)
-
-  power_grows_with_base(low, high, exponent - 1)
-  prove low * low.power(exponent - 1) <= low * high.power(exponent - 1)
 }
 
 proof fn enough_rows(largest: u32, exponent: Power, bits: PieceBits, in_use: Int, needed: Int) {
@@ -74,11 +56,4 @@ proof fn row_written(
   same_joined(before, after, stride, bits, i, row)
   power_of_sum(2, bits * row, bits)
   shift_is_power(bits)
-}
-
-proof fn two_pieces_make_a_limb(bits: PieceBits) {
-  claim place(2, bits) == (1 << bits) * (1 << bits)
-
-  shift_is_power(bits)
-  power_of_sum(2, bits, bits)
 }

@@ -6,11 +6,7 @@ proof fn roundings_are_harmless(dividend: Int, first: Int, prime: Int, half: Int
   require 2 * prime * half <= dividend - first < 2 * prime * (half + 1)
   claim half_by_reciprocal(F64(dividend), F64(first), 0.5 / F64(prime)) == half
 
-  prove dividend - first <= 1 << 40
-
   offset = F64(dividend) - F64(first) + 0.5
-  prove F64(dividend - first) + 0.05 <= offset
-  prove offset <= F64(dividend - first) + 0.95
   scaling_is_harmless(offset, dividend - first, prime, half)
 }
 
@@ -32,26 +28,11 @@ proof fn either_order(limit: Int, divisor: Int, period: Int) {
   left = limit / period % divisor * period + limit % period
   prove limit == whole * period * divisor + left
   prove 0 <= left < divisor * period
-  prove limit / divisor == whole * period + left / divisor
-  prove 0 <= left / divisor < period
-}
-
-proof fn low_bits_are_enough(dividend: Int, quotient: i32, divisor: u32) {
-  require divisor <= far,
-    -far <= dividend - quotient * Int(divisor) <= far,
-    0 <= dividend <= Int.max_value()
-  claim i32.wrap(dividend) -% quotient *% i32.wrap(divisor) == dividend - quotient * Int(divisor)
 }
 
 proof fn first_guess_is_near(dividend: Limit, divisor: u32) {
   require 1 <= divisor <= far, dividend / divisor < far
   claim is_near(F64(dividend) * (1.0 / F64(i32.wrap(divisor))), dividend, divisor)
-
-  quotient = dividend / divisor
-  prove quotient * divisor <= dividend < (quotient + 1) * divisor
-  rough = F64(dividend) * (1.0 / F64(Int(divisor)))
-  prove rough >= F64(quotient) - 0.1
-  prove rough <= F64(quotient) + 1.1
 }
 
 proof fn second_guess_is_near(periods: i32, period: Size, beyond: Size, divisor: u32) {
@@ -64,33 +45,16 @@ proof fn second_guess_is_near(periods: i32, period: Size, beyond: Size, divisor:
 
   dividend = Int(periods) * period + beyond
   quotient = dividend / divisor
-  prove dividend < divisor * period
-  prove quotient < period
   prove quotient * divisor <= dividend < (quotient + 1) * divisor
-  rough = (F64(periods) * F64(period) + F64(beyond)) * (1.0 / F64(Int(divisor)))
-  prove rough >= F64(quotient) - 0.1
-  prove rough <= F64(quotient) + 1.1
 }
 
 proof fn sign_tells(dividend: Int, nearest: i32, divisor: u32) {
   require 0 <= dividend <= Int.max_value(), 1 <= divisor <= far
   require dividend / divisor <= nearest <= dividend / divisor + 1
   claim nearest + ((i32.wrap(dividend) -% nearest *% i32.wrap(divisor)) >> 31) == dividend / divisor
-
-  prove -divisor <= dividend - nearest * Int(divisor) < divisor by {
-    cases nearest == dividend / divisor
-  }
-
-  low_bits_are_enough(dividend, nearest, divisor)
 }
 
 proof fn division_is_near(dividend: Limit, divisor: u32) {
   require 1 <= divisor <= far, dividend / divisor < far
   claim is_near(F64(dividend) / F64(i32.wrap(divisor)), dividend, divisor)
-
-  quotient = dividend / divisor
-  prove quotient * divisor <= dividend < (quotient + 1) * divisor
-  rough = F64(dividend) / F64(Int(divisor))
-  prove rough >= F64(quotient) - 0.1
-  prove rough <= F64(quotient) + 1.1
 }
