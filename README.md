@@ -56,23 +56,59 @@ composites from them one small prime at a time. There are two forms of that, wit
   grows with the number of classes. The top of src/sieve.stet has the method.
 
 ## What's proved
+Each of these is about the runs that don't stop on a check. None says that the totals are right.
+
+**Arithmetic**
+- Dividing by an integer reciprocal gives the true quotient. So do the sweep's divisions in floating
+  point, for divisors up to 2^30 and quotients in the segment at hand, and so does its split of a
+  quotient into periods. Every plan's primes and segments are small enough for those proofs. That the
+  sweep only asks for such quotients is tested.
+- Multiword sums, differences, products and powers are exact, and only report an overflow if the
+  exact result doesn't fit. Products and inverses modulo a number are exact.
+- The sweep's pieces hold the whole of each power. Their products with a batch of totals are exact,
+  and never overflow a word. Its tallies of counts are exact too.
+- A class whose members share a factor can hold no other prime, and that factor and 2 each count just
+  when they're prime, in the class and within the limit. In any other class, the odd members are just
+  the numbers in the class that's sieved.
+
+**Widths**
 - The chosen width holds any sum of up to R × LIMIT powers of numbers up to LIMIT, where R is 3 for
   the sieve and 16 × (K + 1)! for the sweep. The half width does the same for the limit's square root,
-  with R = 3. That the program only forms such sums isn't proved, so wherever a total could overflow,
-  that's also checked, and stops the program rather than wrap.
-- Dividing by an integer reciprocal gives the true quotient. The sweep's divisions in floating point
-  are only tested.
-- A request or a list is refused just when its calculated need is above the allowance, the refusal
-  gives that need rounded up to a mebibyte, and no total is started for one that wasn't admitted.
-- The number of cores that's worked out for a sweep keeps its calculated need within the allowance.
+  with R = 3.
+- The sweep's width therefore holds 2 × (K + 1)! times the sum of (d × x)^K over every odd d up to the
+  root and every odd x up to LIMIT / d, which are the terms that it's built from.
+- In every sweep that starts, a plane's word holds a limb for each of the wheel's numbers up to the
+  root, the limbs hold the power of any of those numbers, and 16 bits hold the number of places in a
+  segment.
+- These proofs stop at the sizes. That the program only forms such sums is tested, as below.
+
+**Memory**
+- A request or a list is refused just when its calculated need is above the allowance on the command
+  line, and the refusal gives that need rounded up to a mebibyte.
+- A refused request starts no total and prints nothing on standard output. A list is never refused
+  after its first line.
+- The sieve only starts if its own calculated need fits the allowance. A sweep only starts once the
+  program is limited to a number of cores on which that sweep's calculated need fits.
+- The calculated need is at most 16 MiB plus 240 bytes for each number up to the limit's square root,
+  counting 0.
 
 ## What's only tested, or checked as it runs
 - **The totals** are tested against a list of primes, the textbook form of the method, and published
-  values up to 10^18. The sweep and the sieve are also tested against each other. The multiword and
-  modular arithmetic are tested against exact arithmetic, and the floating-point divisions against
-  integer ones, on both sides of a multiple.
+  values up to 10^18, on both sides of 2^53. The sweep and the sieve are also tested against each
+  other.
+- **No sum outgrows its bound.** Wherever a total, a plane, a tally or a 16-bit count could overflow,
+  that's checked, and would stop the program with no answer rather than wrap. The tests try the
+  places with the least room:
+  - test/edges.stet finds the limits where the method, the width, the wheel or the size of the pieces
+    changes, and checks that the totals on the two sides agree. It goes to 3 × 10^13 at every power
+    and to 10^18 at the first, and less far for the sieve, for one class and for a list.
+  - slow/largest.sh adds every change of the sweep's width up to 10^18, and of the sieve's up to 10^14.
+    The gate doesn't run it.
+  - Other tests compare the sweep's real sums with the proved bound at small limits, and fill the
+    planes and the 16-bit counts at the largest.
 - **The classes add up to the unrestricted total.** That's tested, and checked on every run that lists
   the classes, against a total that's worked out separately.
 - **The calculated need covers the memory really used.** test/memory.py measures the peak of the built
-  program. The need is the size of the tables, with those of four cores, plus 16 MiB for everything
-  else.
+  program, at the least allowance and at the one where a list switches from the sieve to the sweep.
+  The need is the size of the tables, with those of four cores, plus 16 MiB for everything else. It
+  has only been measured on up to four cores.
