@@ -65,11 +65,11 @@ Each of these is about the runs that don't stop on a check. None says that the t
   sweep only asks for such quotients is tested.
 - Multiword sums, differences, products and powers are exact, and only report an overflow if the
   exact result doesn't fit. Products and inverses modulo a number are exact.
-- The sweep's pieces hold the whole of each power. Their products with a batch of totals are exact,
-  and never overflow a word. Its tallies of counts are exact too.
-- A class whose members share a factor can hold no other prime, and that factor and 2 each count just
-  when they're prime, in the class and within the limit. In any other class, the odd members are just
-  the numbers in the class that's sieved.
+- The sweep's pieces hold the whole of each power in an ascending batch. Their products with a batch
+  of totals are exact, and never overflow a word. Its tallies of counts are exact too.
+- A class whose members share a factor can hold no prime but that factor. Any other class's odd
+  members are a class of an even modulus, which is what's sieved. The amount that's worked out for
+  that factor, or for 2, is right. Adding it to the total is only tested.
 
 **Widths**
 - The chosen width holds any sum of up to R × LIMIT powers of numbers up to LIMIT, where R is 3 for

@@ -53,6 +53,13 @@ claim before totals.sweep_totals(started) {
 claim never uses sieve.odd_prime_total except [totals.sieve_total]
 claim never uses sweep.odd_prime_totals except [totals.sweep_totals]
 
+// So what `run` claims is about the real command line, and about all that's printed but the help.
+claim before run(given) {
+  any cli.read<Options>(_, _, _, _, _) returned options { options == given }
+}
+
+claim never uses Stdout except [run, cli.read, cli.report]
+
 spec fn has_done_nothing() -> Bool {
   Console.print never called
     and totals.prime_total never called
