@@ -1,11 +1,7 @@
 #!/usr/bin/env python3
 """Checks that the built program, $PROGRAM, keeps within the allowance at which a method starts."""
-import os
-import re
-import subprocess
-import sys
+from measure import needed_mib, peak_mib
 
-PROGRAM = os.environ["PROGRAM"]
 OVERHEAD_MIB = 16
 
 REQUESTS = [
@@ -36,20 +32,6 @@ SWITCHES = [
     ("1e12 -p 1 -m 2310", 57),
     ("1e12 -m 2310", 76),
 ]
-
-
-def needed_mib(arguments):
-    refused = subprocess.run([PROGRAM, *arguments, "--memory", "0"], capture_output=True, text=True)
-    assert refused.returncode == 1 and refused.stdout == "", refused
-    return int(re.search(r"--memory (\d+)M", refused.stderr).group(1))
-
-
-def peak_mib(arguments):
-    process = subprocess.Popen([PROGRAM, *arguments], stdout=subprocess.DEVNULL)
-    _, status, usage = os.wait4(process.pid, 0)
-    assert status == 0, (arguments, status)
-    return usage.ru_maxrss / (1 << 20 if sys.platform == "darwin" else 1 << 10)
-
 
 for request in REQUESTS:
     needed = needed_mib(request.split())
