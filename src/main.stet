@@ -44,7 +44,9 @@ spec fn is_allowed(bytes: Int) -> Bool {
 }
 
 // Whichever method starts is one that fits what the user allowed, on the cores that it may use.
-claim before totals.sieve_total(started) { is_allowed(memory.sieve_bytes(started)) }
+claim before totals.sieve_total(started) {
+  any Threads.at_most(count) returned _ { is_allowed(memory.sieve_bytes(started, count)) }
+}
 
 claim before totals.sweep_totals(started) {
   any Threads.at_most(count) returned _ { is_allowed(memory.sweep_bytes(started, count)) }
@@ -75,7 +77,9 @@ fn number_between(label: Str, text: Str, low: Int, high: Int) -> Int {
 
 fn total_within(asked: Request, allowance: Int) -> big.Nat {
   claim fails == (memory.bytes_needed(asked) > allowance)
-  claim before totals.sieve_total(started) { memory.sieve_bytes(started) <= allowance }
+  claim before totals.sieve_total(started) {
+    any Threads.at_most(count) returned _ { memory.sieve_bytes(started, count) <= allowance }
+  }
 
   memory.admit(asked, allowance)
   totals.prime_total(asked, may_sweep: make_room(totals.plan_for(asked), allowance))
@@ -105,7 +109,7 @@ fn print_every_class(listing: Listing, allowance: Int) {
       all[remainder]
     } else {
       // The list was admitted on the sieve's need, which is the same for each class that has one.
-      prove memory.sieve_bytes(listing.of_class(remainder)) <= allowance
+      prove memory.sieve_bytes(listing.of_class(remainder), memory.counted_cores) <= allowance
       total_within(listing.of_class(remainder), allowance)
     }
 

@@ -6,21 +6,31 @@ import ./width { Limit }
 
 const mebibyte = 1 << 20
 
-// For all but the tables: the code, the threads' stacks, a few bytes for each prime up to the
-// limit's fourth root, and the unused end of each table's last huge page.
+// For all but the tables: the code, the counted cores' threads, a few bytes for each prime up to
+// the limit's fourth root, and the unused end of each table's last huge page.
 const overhead_bytes = 16 * mebibyte
 
 // The allowance is in bytes.
 pub data Refusal { needed_mebibytes: Int, allowance: Int }
 
 // The need covers this many cores, whatever the machine has. Any more have to fit in what's spare.
-const counted_cores = 4
+pub const counted_cores = 4
 
-pub fn sweep_bytes(planned: Plan, cores: Int) -> Int {
-  overhead_bytes + planned.shared_bytes() + cores * planned.bytes_per_core()
+// For each further core's thread: its stack, and the freed blocks that its heap keeps. Those have
+// been measured at up to about a third of this.
+const thread_bytes = mebibyte
+
+fn bytes_besides_tables(cores: Int) -> Int {
+  overhead_bytes + max(cores - counted_cores, 0) * thread_bytes
 }
 
-pub fn sieve_bytes(request: Request) -> Int { overhead_bytes + totals.sieve_bytes(request) }
+pub fn sweep_bytes(planned: Plan, cores: Int) -> Int {
+  bytes_besides_tables(cores) + planned.shared_bytes() + cores * planned.bytes_per_core()
+}
+
+pub fn sieve_bytes(request: Request, cores: Int) -> Int {
+  bytes_besides_tables(cores) + totals.sieve_bytes(request)
+}
 
 // A sweep is far quicker, but a request only needs what the smaller method does.
 fn least_bytes(planned: Plan?, otherwise: Int) -> Int {
@@ -35,7 +45,7 @@ spec fn is_within_root(bytes: Int, limit: Limit) -> Bool {
 pub fn bytes_needed(request: Request) -> Int {
   claim is_within_root(result, request.limit)
 
-  least_bytes(totals.plan_for(request), sieve_bytes(request))
+  least_bytes(totals.plan_for(request), sieve_bytes(request, counted_cores))
 }
 
 // How many cores can sweep within the allowance. It's none if the sweep doesn't fit.
@@ -65,7 +75,7 @@ pub fn admit(request: Request, allowance: Int) {
 pub fn list_bytes_needed(listing: Listing) -> Int {
   claim is_within_root(result, listing.limit)
 
-  of_one = sieve_bytes(listing.of_class(1 % listing.modulus))
+  of_one = sieve_bytes(listing.of_class(1 % listing.modulus), counted_cores)
   max(least_bytes(totals.listing_plan(listing), of_one), bytes_needed(listing.whole()))
 }
 
