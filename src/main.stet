@@ -82,7 +82,9 @@ fn total_within(asked: Request, allowance: Int) -> big.Nat {
   }
 
   memory.admit(asked, allowance)
-  totals.prime_total(asked, may_sweep: make_room(totals.plan_for(asked), allowance))
+  may_sweep = make_room(totals.plan_for(asked), allowance)
+  if not may_sweep { cores.at_most(memory.cores_for_sieve(asked, allowance)) }
+  totals.prime_total(asked, may_sweep)
 }
 
 // Returns whether there's a sweep that fits, and if so keeps to the cores that there's memory for.

@@ -55,8 +55,22 @@ pub fn cores_for(planned: Plan, allowance: Int) -> Int? {
     cores >= counted_cores and sweep_bytes(planned, cores) <= allowance
   }
 
-  if sweep_bytes(planned, counted_cores) > allowance { return none }
-  (allowance - sweep_bytes(planned, 0)) / max(planned.bytes_per_core(), 1)
+  claim if result is some(cores) {
+    if sweep_bytes(planned, cores + 1) returns with_another { with_another > allowance }
+  }
+
+  needed = sweep_bytes(planned, counted_cores)
+  if needed > allowance { return none }
+  counted_cores + (allowance - needed) / (planned.bytes_per_core() + thread_bytes)
+}
+
+// The same for the sieve, whose cores have no tables of their own.
+pub fn cores_for_sieve(request: Request, allowance: Int) -> Int {
+  proved require sieve_bytes(request, counted_cores) <= allowance
+  claim result >= counted_cores and sieve_bytes(request, result) <= allowance
+  claim if sieve_bytes(request, result + 1) returns with_another { with_another > allowance }
+
+  counted_cores + (allowance - sieve_bytes(request, counted_cores)) / thread_bytes
 }
 
 pub fn admit(request: Request, allowance: Int) {

@@ -45,6 +45,17 @@ test "more cores are used just when the allowance has room for them" {
   expect cores_for(planned, sweep_bytes(planned, 9) - 1) == 8
 }
 
+test "the sieve takes a core for each mebibyte that's spare" {
+  asked = Request {
+    limit: 1_000_000_000_000,
+    power: 0,
+    class: Class { remainder: 1, modulus: 131 },
+  }
+
+  expect cores_for_sieve(asked, bytes_needed(asked) + mebibyte - 1) == 4
+  expect cores_for_sieve(asked, bytes_needed(asked) + 60 * mebibyte) == 64
+}
+
 test "the allowances that test/memory.py tries are the least that start a sweep" {
   (power, modulus, mebibytes) = each((0, 1009, 207), (1, 2310, 57), (0, 2310, 76))
   listing = Listing { limit: 1_000_000_000_000, power, modulus }
