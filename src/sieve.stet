@@ -52,8 +52,15 @@ fn RowDivider.new(divisor: u64, modulus: u64) -> RowDivider {
 // What it takes to remove one prime's multiples from a row.
 data Step<h> { prime: u64, weight: Wide<h>, by_prime: RowDivider }
 
+// Whether totals of these many words hold the bounds on the sieve's sums.
+pub spec fn is_wide_enough(words: Int, half_words: Int, request: Request) -> Bool {
+  width.holds(words, width.bound(request.limit, request.power, 3))
+    and width.holds(half_words, width.bound(request.limit.isqrt(), request.power, 3))
+}
+
 pub fn odd_prime_total<n, h>(request: Request) -> Wide<n> {
   require request.limit >= 1, request.class.common_factor() == 1
+  proved require is_wide_enough(n, h, request)
 
   var sieve = start<n, h>(request)
   all_layers = copy sieve.divisors.layers

@@ -151,6 +151,7 @@ fn sieve_total(request: Request) -> big.Nat {
 
 fn sieve_at<n, h>(request: Request, chosen: Width) -> big.Nat {
   proved require n == chosen.words and h == chosen.half_words
+  proved require sieve.is_wide_enough(chosen.words, chosen.half_words, request)
 
   sieve.odd_prime_total<n, h>(request).to_nat()
 }

@@ -45,6 +45,7 @@ pub spec fn Plan.is_sound(self) -> Bool {
       @width.words,
       width.bound(@limit, @power, 16 * wheel_sums.factorial(@power + 1)),
     )
+    and width.holds(@width.half_words, width.bound(@root, @power, 3))
     and 1 <= @segment_turns
     and @segment_turns * @wheel.turn_places <= most_segment_places
 }
