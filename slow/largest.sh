@@ -21,6 +21,9 @@ expect_total 4270829946344465942416627031296171435899747106 12345678901234567 -p
 # The sieve's widest total. It came from the sweep's list of every class.
 expect_total 194021379934641874589790018060885789719670426256397556202488744417913341443784321463004248699742259371162493023367244426372822825928134674429370610447430405967222262459542406505275869539475153380895066250597438762110175771 2e13 -p 16 -r 2 -m 131
 
+# The sieve, at a limit that's too large for a float. A separate program sieved the class's members.
+expect_total 698861 1e16 -r 1 -m 1e9 --memory 2420M
+
 # A total of 1,024 bits. It was checked modulo 2^61 - 1 against a separate program.
 expect_total 18281087671361340845349114314779127958115326921396452323223554708623176736971449227808591719335400744831724454304178121735774348887723282614184916687188280009297951153028243981971950097542961219479912888450072056024509213367474868498001 1e14 -p 16 --memory 2G
 

@@ -67,3 +67,9 @@ expect_total 86634235639231001800039613103595814 1e13 -p 2 -r 2 -m 131
 expect_total 46681455536561076152865857704708251569590783880431474205308960559280 1e12 -p 5 -r 2 -m 131
 expect_total 31057035270668174983216860954577658631701193877947078644429118341655709372889107120662097217863237916782 1e12 -p 8 -r 2 -m 131
 expect_total 371696196914174972433078259824238266973680534491608249563585119234675864174557570674766544180348443362859164737034040818817327795452555858278177705 4e12 -p 11 -r 2 -m 131
+
+# Classes with so few members that a separate program tested each one for being prime.
+expect_total 10294 1e13 -r 1 -m 2^26
+expect_total 1817771012725145 1e13 -p 1 -r 2 -m 1000000007
+expect_total 5447020120854931683013576135130493549005454183832183941157703777374 1e13 -p 5 -r 6469693229 -m 6469693230
+expect_total 99999999999420000000000841 1e13 -p 2 -r 9999999999971 -m 1e18
