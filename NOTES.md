@@ -11,6 +11,13 @@ SPEC.md is a short brief, so these are decisions that its owner may want to chan
   quotients fit in one machine word.
 - **Who sets the memory allowance?** The user does, with `--memory`. It's 1 GiB otherwise, whatever
   the machine has, so that a request is accepted or refused alike everywhere.
+- **Should a slow list show each line as soon as it's known?** To a file or a pipe, lines are held
+  until a buffer fills. So a list that goes a class at a time can be silent for minutes, loses those
+  lines if it's stopped, and works on after its disk is full. Writing each line at once would cure
+  that, but slow down a list of millions of quick lines.
+- **Which need should a refused list be told?** It's told the least, which may only allow a class at a
+  time: `1e12 -m 1009` asks for 36 MiB and takes 75 s, but takes 1.3 s with 207 MiB. It could be
+  told both.
 
 ## Rules that must always hold
 1. The total that I get is exact: each prime up to and including my limit, in my class, counts once,

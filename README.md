@@ -28,9 +28,12 @@ Build it with `stet release -o out/prime-totals`, and then, in out/:
 | `-r`, `--remainder R` | Only take the primes that leave R when divided by M. R is below M |
 | `--memory SIZE` | The allowance, such as `512M` or `8G`, in powers of 1,024. The default is `1G` |
 
-It exits with 1 if the request doesn't fit the allowance, and with 2 for a mistake in the command
-line. It uses every core that the allowance has room for, which is at least four, unless
-`STET_CORES` gives a lower number. On four cores of an EPYC:
+It exits with 1 if the request doesn't fit the allowance, with 2 for a mistake in the command line,
+and with 101 if its output couldn't be written or one of its checks failed. A list is only complete,
+and checked, once its `all` line is printed.
+
+It uses every core that the allowance has room for, unless `STET_CORES` gives a lower number. The need
+covers four, and each further one takes a mebibyte besides its own tables. On four cores of an EPYC:
 
 | Request | Time | Memory needed | Memory used |
 |-|-:|-:|-:|
@@ -72,9 +75,9 @@ Each of these is about the runs that don't stop on a check. None says that the t
   that factor, or for 2, is right. Adding it to the total is only tested.
 
 **Widths**
-- The chosen width holds any sum of up to R × LIMIT powers of numbers up to LIMIT, where R is 3 for
-  the sieve and 16 × (K + 1)! for the sweep. The half width does the same for the limit's square root,
-  with R = 3.
+- The width that a sieve or a sweep runs at holds any sum of up to R × LIMIT powers of numbers up to
+  LIMIT, where R is 3 for the sieve and 16 × (K + 1)! for the sweep. The half width does the same for
+  the limit's square root, with R = 3.
 - The sweep's width therefore holds 2 × (K + 1)! times the sum of (d × x)^K over every odd d up to the
   root and every odd x up to LIMIT / d, which are the terms that it's built from.
 - In every sweep that starts, a plane's word holds a limb for each of the wheel's numbers up to the
@@ -84,11 +87,12 @@ Each of these is about the runs that don't stop on a check. None says that the t
 
 **Memory**
 - A request or a list is refused just when its calculated need is above the allowance on the command
-  line, and the refusal gives that need rounded up to a mebibyte.
+  line, and the refusal holds that need rounded up to a mebibyte. Making the request from the other
+  arguments, and the message from the refusal, is only tested.
 - A refused request starts no total and prints nothing on standard output. A list is never refused
   after its first line.
-- The sieve only starts if its own calculated need fits the allowance. A sweep only starts once the
-  program is limited to a number of cores on which that sweep's calculated need fits.
+- A sieve or a sweep only starts once the program is limited to a number of cores on which its
+  calculated need, with their threads, fits the allowance.
 - The calculated need is at most 16 MiB plus 240 bytes for each number up to the limit's square root,
   counting 0.
 
@@ -110,5 +114,7 @@ Each of these is about the runs that don't stop on a check. None says that the t
   the classes, against a total that's worked out separately.
 - **The calculated need covers the memory really used.** test/memory.py measures the peak of the built
   program, at the least allowance and at the one where a list switches from the sieve to the sweep.
-  The need is the size of the tables, with those of four cores, plus 16 MiB for everything else. It
-  has only been measured on up to four cores.
+  The need is the size of the tables, with those of four cores, plus 16 MiB for everything else. A
+  list that goes a class at a time can take all but 3 MiB of that.
+- **More cores fit too.** test/many_cores.py has strace tell the program that it has 256, and is
+  skipped where strace can't. Those threads have only been measured taking turns on four real cores.
