@@ -43,6 +43,8 @@ proof fn second_guess_is_near(periods: i32, period: Size, beyond: Size, divisor:
     divisor,
   )
 
+  // The exact ratio is between the quotient and one more, so only the roundings can take it
+  // further.
   dividend = Int(periods) * period + beyond
   quotient = dividend / divisor
   prove quotient * divisor <= dividend < (quotient + 1) * divisor
