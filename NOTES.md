@@ -1,23 +1,7 @@
 # Notes
 
 ## Open questions
-SPEC.md is a short brief, so these are decisions that its owner may want to change.
-- **Does the "table of distinct quotients" need a stored row for each large quotient?** We took it
-  not to. For few classes, the large quotients' totals are kept as one signed sum, and the small
-  quotients' table is held a segment at a time. It still totals only quotients, sieves nothing above
-  the limit's square root, and removes one small prime at a time. Large moduli use a stored table.
-- **How small is "a small power"?** 0 to 16, which 1,088 bits hold at any limit. Power 0 counts.
-- **How far does "trillions" go?** A limit or a modulus may be up to 10^18, so that the indexes and
-  quotients fit in one machine word.
-- **Who sets the memory allowance?** The user does, with `--memory`. It's 1 GiB otherwise, whatever
-  the machine has, so that a request is accepted or refused alike everywhere.
-- **Should a slow list show each line as soon as it's known?** To a file or a pipe, lines are held
-  until a buffer fills. So a list that goes a class at a time can be silent for minutes, loses those
-  lines if it's stopped, and works on after its disk is full. Writing each line at once would cure
-  that, but slow down a list of millions of quick lines.
-- **Which need should a refused list be told?** It's told the least, which may only allow a class at a
-  time: `1e12 -m 1009` asks for 36 MiB and takes 75 s, but takes 1.3 s with 207 MiB. It could be
-  told both.
+None.
 
 ## Rules that must always hold
 1. The total that I get is exact: each prime up to and including my limit, in my class, counts once,
@@ -29,6 +13,10 @@ SPEC.md is a short brief, so these are decisions that its owner may want to chan
    square root.
 6. If my request doesn't fit, I'm told how much it needs before any work is done, and allowing that
    much is enough.
+7. If I use the allowance that the advice names, my list is worked out all at once and within it.
+   With a mebibyte less, it isn't worked out all at once.
+8. A refused request works nothing out and prints nothing on standard output.
+9. I only see an `all` line once the classes were found to add up to the separately worked total.
 
 ## Other rules
 - A remainder that isn't below the modulus is refused, and not reduced.
@@ -36,5 +24,13 @@ SPEC.md is a short brief, so these are decisions that its owner may want to chan
 - A list of classes is refused before its first line, with the need of its largest part.
 - A request's need is that of the sweep or the sieve, whichever is less. If only the sieve fits, it's
   used, and a list then goes a class at a time. So a larger allowance can make a run much quicker.
-- The allowance isn't compared with what the machine has. If the machine runs out first, the program
-  says so and exits with 102, unless the system kills it.
+- A list is advised of the least whole number of mebibytes that has it worked out all at once: after
+  its refusal, if that's above the refusal's amount, or before its first class, if it's admitted and
+  only lacks the memory. Advice is one line on standard error, and changes nothing else.
+- A list's finished line reaches a file or a pipe within about a second, however long the next class
+  takes. Quick lines are written in batches, so that millions of them stay quick.
+- A list ends at the first batch that can't be written. It only finds that its reader has gone when
+  it next writes, so it finishes the class that it's on.
+- The allowance isn't compared with what the machine has, so a request is accepted or refused alike
+  everywhere. If the machine runs out first, the program says so and exits with 102, unless the
+  system kills it.
