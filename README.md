@@ -19,6 +19,9 @@ Build it with `stet release -o out/prime-totals`, and then, in out/:
     all 25
     $ ./prime-totals 1e16 -r 1 -m 1e9
     prime-totals: this needs 2420 MiB of memory, but the allowance is 1024 MiB. To run it, add --memory 2420M
+    $ ./prime-totals 1e12 -m 1009 --memory 1M
+    prime-totals: this needs 36 MiB of memory, but the allowance is 1 MiB. To run it, add --memory 36M
+    prime-totals: to work out every class at once, which is usually much quicker, use --memory 207M
 
 | Argument | What it means |
 |-|-|
@@ -31,6 +34,9 @@ Build it with `stet release -o out/prime-totals`, and then, in out/:
 It exits with 1 if the request doesn't fit the allowance, with 2 for a mistake in the command line,
 and with 101 if its output couldn't be written or one of its checks failed. A list is only complete,
 and checked, once its `all` line is printed.
+
+A list that goes a class at a time only for want of memory prints that last advice on standard error
+before it starts, and then carries on.
 
 It uses every core that the allowance has room for, unless `STET_CORES` gives a lower number. The need
 covers four, and each further one takes a mebibyte besides its own tables. On four cores of an EPYC:

@@ -2,7 +2,6 @@
 import big
 import cli
 import cores
-import io
 import settings
 import system
 import ./memory
@@ -94,6 +93,10 @@ fn make_room(planned: Plan?, allowance: Int) -> Bool {
   true
 }
 
+fn advise(advice: memory.Advice) {
+  Log.line("prime-totals: {system.unquoted_line(advice.message())}")
+}
+
 // Prints a line for each remainder, and then the unrestricted total, which is worked out
 // separately.
 fn print_every_class(listing: Listing, allowance: Int) {
@@ -101,8 +104,23 @@ fn print_every_class(listing: Listing, allowance: Int) {
   claim fails == (memory.list_bytes_needed(listing) > allowance)
   claim if fails { has_done_nothing() }
 
+  // So the allowance that the advice names does what it says, and a mebibyte less doesn't.
+  claim (totals.class_totals called) == memory.goes_at_once(listing, allowance)
+
+  // A list that only lacks the memory for that is told so once, before any of its work.
+  claim before advise(advice) { advice == memory.advice_for(listing) and has_done_nothing() }
+  claim advise.calls.size
+    == if succeeds
+        and not memory.goes_at_once(listing, allowance)
+        and memory.advice_for(listing) is not none {
+          1
+        } else {
+          0
+        }
+
   memory.admit_list(listing, allowance)
   fits_at_once = make_room(totals.listing_plan(listing), allowance)
+  if not fits_at_once and memory.advice_for(listing) is some(advice) { advise(advice) }
   at_once = if fits_at_once { some(totals.class_totals(listing)) } else { none }
 
   var sum = big.Nat.zero()
@@ -168,8 +186,11 @@ fn main() -> u8 {
   run(options) catch e {
     return match e {
       Invalid(invalid) => cli.report(cli.invalid(name, system.unquoted_line(invalid.message)))
-      memory.Refusal(refusal) =>
-        io.report(1, "prime-totals: {system.unquoted_line(refusal.message())}")
+      memory.Refusal(refusal) => {
+        Log.line("prime-totals: {system.unquoted_line(refusal.message())}")
+        if refusal.advice is some(advice) { advise(advice) }
+        1
+      }
     }
   }
 

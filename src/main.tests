@@ -13,6 +13,18 @@ fn expect_invalid(arguments: Str, message: Str) {
   expect ran.stderr.contains(message)
 }
 
+fn advice_line(mebibytes: Int) -> Text {
+  "prime-totals: to work out every class at once, which is usually much quicker, "
+    + "use --memory {mebibytes}M\n"
+}
+
+fn expect_refusal(arguments: Str, allowed: Int, needed: Int, advice: Str) {
+  refusal = "prime-totals: this needs {needed} MiB of memory, but the allowance is {allowed} MiB. "
+    + "To run it, add --memory {needed}M\n"
+  expect run_command("{arguments} --memory {allowed}M")
+    == CommandResult { exit_code: 1, stderr: refusal + advice }
+}
+
 test "it counts, sums and picks a class" with scenarios {
   with_tool(() => {
     expect_output("0", "0\n")
@@ -55,6 +67,10 @@ test "a modulus alone lists every class, and their sum" with scenarios {
     expect_output("10 -m 3 -p 2", "0 9\n1 49\n2 29\nall 87\n")
     expect_output("10 -m 1", "0 4\nall 4\n")
     expect_output("1e6 -m 6", "0 0\n1 39231\n2 1\n3 1\n4 0\n5 39265\nall 78498\n")
+    expect_output(
+      "1e6 -m 6 -p 1",
+      "0 0\n1 18788600805\n2 2\n3 3\n4 0\n5 18761801213\nall 37550402023\n",
+    )
   })
 }
 
@@ -75,7 +91,49 @@ test "a list that doesn't fit all at once goes a class at a time, with the same 
   with_tool(() => {
     at_once = run_command("1e8 -m 61")
     expect at_once.stdout.ends_with("all 5761455\n")
-    expect run_command("1e8 -m 61 --memory 17M") == at_once
+    expect run_command("1e8 -m 61 --memory 17M")
+      == CommandResult { ..at_once, stderr: advice_line(21) }
     expect run_command("1e8 -m 61 --memory 16M").stderr.contains("this needs 17 MiB")
+  })
+}
+
+test "a refused list is also told the quick allowance, if that's higher" with scenarios {
+  with_tool(() => {
+    expect_refusal("1e12 -m 1009", 1, 36, advice_line(207))
+    expect_refusal("1e12 -m 1009", 35, 36, advice_line(207))
+    expect_refusal("1e12 -p 1 -m 2310", 29, 30, advice_line(57))
+    expect_refusal("1e12 -m 101", 1, 27, "")
+  })
+}
+
+test "there's no advice for a single total, or for a list that can't go all at once"
+    with scenarios {
+  with_tool(() => {
+    expect_refusal("1e12 -m 1009 -r 1", 1, 36, "")
+    expect_refusal("1e12 -m 1499", 1, 36, "")
+    expect_refusal("1e16 -m 1e9", 1024, 2420, "")
+    expect_output("1e8 -m 61 -r 1 --memory 17M", "95793\n")
+    expect_output("1 -m 2 --memory 17M", "0 0\n1 0\nall 0\n")
+  })
+}
+
+// How many primes up to 10^8 leave each remainder modulo 61.
+const counts_modulo_61 = [
+  1, 95793, 96026, 96094, 95960, 96070, 96040, 96157, 96021, 95890, 95944, 95989, 96047,
+  96065, 96108, 96073, 95986, 96144, 96211, 96109, 96008, 96035, 96047, 96170, 95945, 96105,
+  96111, 96121, 96025, 96016, 95895, 96113, 96011, 95884, 95880, 95978, 96092, 96216, 96053,
+  96022, 96135, 96041, 96059, 95950, 95978, 95944, 95944, 96107, 95993, 96017, 95982, 95927,
+  95978, 96041, 95860, 95855, 95937, 95979, 96151, 96000, 96122,
+]
+
+test "an admitted list is advised just when it lacks the memory to go all at once" with scenarios {
+  var stdout = ""
+  for remainder, count in counts_modulo_61 { stdout.add("{remainder} {count}\n") }
+  stdout.add("all 5761455\n")
+
+  with_tool(() => {
+    expect run_command("1e8 -m 61 --memory 20M")
+      == CommandResult { stdout, stderr: advice_line(21) }
+    expect_output("1e8 -m 61 --memory 21M", stdout)
   })
 }

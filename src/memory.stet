@@ -10,8 +10,11 @@ const mebibyte = 1 << 20
 // the limit's fourth root, and the unused end of each table's last huge page.
 const overhead_bytes = 16 * mebibyte
 
-// The allowance is in bytes.
-pub data Refusal { needed_mebibytes: Int, allowance: Int }
+// The least allowance with which a list works out every class at once.
+pub data Advice { mebibytes: Int }
+
+// The allowance is in bytes. Only a list gets advice.
+pub data Refusal { needed_mebibytes: Int, allowance: Int, advice: Advice? }
 
 // The need covers this many cores, whatever the machine has. Any more have to fit in what's spare.
 pub const counted_cores = 4
@@ -75,13 +78,14 @@ pub fn cores_for_sieve(request: Request, allowance: Int) -> Int {
 
 pub fn admit(request: Request, allowance: Int) {
   claim fails == (bytes_needed(request) > allowance)
+  claim if fails Refusal { advice, .. } { advice is none }
 
   // The amount in a refusal is enough, and a mebibyte less isn't.
   claim if fails Refusal { needed_mebibytes, .. } {
     (needed_mebibytes - 1) * mebibyte < bytes_needed(request) <= needed_mebibytes * mebibyte
   }
 
-  refuse_above(allowance, bytes_needed(request))
+  refuse_above(allowance, bytes_needed(request), none)
 }
 
 // A class at a time, none needs more than the one that 1 is in. A list also works out the
@@ -93,18 +97,51 @@ pub fn list_bytes_needed(listing: Listing) -> Int {
   max(least_bytes(totals.listing_plan(listing), of_one), bytes_needed(listing.whole()))
 }
 
+// Whether a list is admitted, and has room for the sweep that works out every class at once.
+pub spec fn goes_at_once(listing: Listing, allowance: Int) -> Bool {
+  list_bytes_needed(listing) <= allowance
+    and totals.listing_plan(listing) is some(planned)
+    and sweep_bytes(planned, counted_cores) <= allowance
+}
+
+// Returns none if no allowance would let the list work out every class at once.
+pub fn advice_for(listing: Listing) -> Advice? {
+  claim if result is none {
+    every allowance: Int { not goes_at_once(listing, allowance) }
+  }
+
+  claim if result is some(advice) {
+    every mebibytes: Int {
+      goes_at_once(listing, mebibytes * mebibyte) == (mebibytes >= advice.mebibytes)
+    }
+  }
+
+  planned = try totals.listing_plan(listing)
+  bytes = max(sweep_bytes(planned, counted_cores), list_bytes_needed(listing))
+  Advice { mebibytes: bytes.ceil_div(mebibyte) }
+}
+
 pub fn admit_list(listing: Listing, allowance: Int) {
   claim fails == (list_bytes_needed(listing) > allowance)
   claim if fails Refusal { needed_mebibytes, .. } {
     (needed_mebibytes - 1) * mebibyte < list_bytes_needed(listing) <= needed_mebibytes * mebibyte
   }
 
-  refuse_above(allowance, list_bytes_needed(listing))
+  // A refusal has advice just when its own amount would leave the list going a class at a time, and
+  // a larger one wouldn't.
+  claim if fails Refusal { needed_mebibytes, advice, .. } {
+    advice
+      == if goes_at_once(listing, needed_mebibytes * mebibyte) { none } else { advice_for(listing) }
+  }
+
+  refuse_above(allowance, list_bytes_needed(listing), advice_for(listing))
 }
 
-inline fn refuse_above(allowance: Int, needed: Int) {
+inline fn refuse_above(allowance: Int, needed: Int, advice: Advice?) {
   if needed > allowance {
-    fail Refusal { needed_mebibytes: needed.ceil_div(mebibyte), allowance }
+    needed_mebibytes = needed.ceil_div(mebibyte)
+    is_news = advice is some(quick) and quick.mebibytes > needed_mebibytes
+    fail Refusal { needed_mebibytes, allowance, advice: if is_news { advice } else { none } }
   }
 }
 
@@ -117,4 +154,8 @@ pub fn Refusal.message(self) -> Text {
 
   "this needs {@needed_mebibytes} MiB of memory, but the allowance is {allowed}. "
     + "To run it, add --memory {@needed_mebibytes}M"
+}
+
+pub fn Advice.message(self) -> Text {
+  "to work out every class at once, which is usually much quicker, use --memory {@mebibytes}M"
 }

@@ -63,6 +63,7 @@ test "the allowances that test/memory.py tries are the least that start a sweep"
   expect cores_for(planned, mebibytes * mebibyte) is not none
   expect cores_for(planned, (mebibytes - 1) * mebibyte) is none
   admit_list(listing, (mebibytes - 1) * mebibyte)
+  expect advice_for(listing) == Advice { mebibytes }
 }
 
 test "a class with at most one prime needs no tables" {

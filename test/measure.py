@@ -9,10 +9,18 @@ import time
 PROGRAM = os.environ["PROGRAM"]
 
 
-def needed_mib(arguments):
+def refusal(arguments):
     refused = subprocess.run([PROGRAM, *arguments, "--memory", "0"], capture_output=True, text=True)
     assert refused.returncode == 1 and refused.stdout == "", refused
-    return int(re.search(r"--memory (\d+)M", refused.stderr).group(1))
+    return refused.stderr
+
+
+def needed_mib(arguments):
+    return int(re.search(r"add --memory (\d+)M", refusal(arguments)).group(1))
+
+
+def advised_mib(arguments):
+    return int(re.search(r"use --memory (\d+)M", refusal(arguments)).group(1))
 
 
 def peak_mib(arguments, launcher=()):

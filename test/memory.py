@@ -1,6 +1,6 @@
 #!/usr/bin/env python3
 """Checks that the built program, $PROGRAM, keeps within the allowance at which a method starts."""
-from measure import early_peak_mib, needed_mib, peak_mib
+from measure import advised_mib, early_peak_mib, needed_mib, peak_mib
 
 OVERHEAD_MIB = 16
 
@@ -25,7 +25,7 @@ REQUESTS = [
     "1e16 -p 1 -m 1",  # Two sweeps in a row, of which the second can't reuse all the first's memory.
 ]
 
-# These are admitted on the sieve's need, and switch to a sweep at this many MiB.
+# These are admitted on the sieve's need, and switch to a sweep at this many MiB, as they're advised.
 # src/memory.tests checks that a mebibyte less wouldn't.
 SWITCHES = [
     ("1e12 -m 1009", 207),
@@ -49,6 +49,7 @@ for request, allowed in SWITCHES:
     needed = needed_mib(request.split())
     peak = peak_mib([*request.split(), "--memory", f"{allowed}M"])
     print(f"{request}: asked for {needed} MiB, was allowed {allowed}, and took {peak:.1f}")
+    assert advised_mib(request.split()) == allowed, "the advice names another allowance"
     assert needed < allowed, "it's admitted on the sweep's need, so it doesn't switch"
     assert peak <= allowed, "it took more than it was allowed"
 
