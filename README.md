@@ -36,7 +36,8 @@ and with 101 if its output couldn't be written or one of its checks failed. A li
 and checked, once its `all` line is printed.
 
 A list that goes a class at a time only for want of memory prints that last advice on standard error
-before it starts, and then carries on.
+before it starts, and then carries on. Each line reaches a file or a pipe within about a second of
+being known, and a list ends early if a write fails or its reader has gone.
 
 It uses every core that the allowance has room for, unless `STET_CORES` gives a lower number. The need
 covers four, and each further one takes a mebibyte besides its own tables. On four cores of an EPYC:

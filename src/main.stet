@@ -97,8 +97,16 @@ fn advise(advice: memory.Advice) {
   Log.line("prime-totals: {system.unquoted_line(advice.message())}")
 }
 
+// How many lines a list works out between writes, since a write for each would slow the quick ones.
+// A line's time grows with the limit's root, so a batch is either one line or a few milliseconds'.
+fn lines_per_batch(limit: Limit) -> Int { max(32_768 / (limit.isqrt() + 1), 1) }
+
+// Writes out the lines so far, and returns false if any were lost. A reader that's only slow will
+// still get them.
+fn hand_over() -> Bool { Stdout.flush() is :done | :failed(:busy) }
+
 // Prints a line for each remainder, and then the unrestricted total, which is worked out
-// separately.
+// separately. It stops once output is lost, which the runtime reports as the program exits.
 fn print_every_class(listing: Listing, allowance: Int) {
   // Once a list is admitted, none of its parts is refused.
   claim fails == (memory.list_bytes_needed(listing) > allowance)
@@ -123,6 +131,9 @@ fn print_every_class(listing: Listing, allowance: Int) {
   if not fits_at_once and memory.advice_for(listing) is some(advice) { advise(advice) }
   at_once = if fits_at_once { some(totals.class_totals(listing)) } else { none }
 
+  // Lines that were worked out at once have nothing to wait for until after the last.
+  batch_lines = max(lines_per_batch(listing.limit), if fits_at_once { listing.modulus } else { 1 })
+
   var sum = big.Nat.zero()
   for remainder in 0..listing.modulus {
     total = if at_once is some(all) {
@@ -135,6 +146,7 @@ fn print_every_class(listing: Listing, allowance: Int) {
 
     Console.print("{remainder} {total}")
     sum = sum.add(total)
+    if (remainder + 1) % batch_lines == 0 and not hand_over() { return }
   }
 
   if sum != total_within(listing.whole(), allowance) {
@@ -159,7 +171,7 @@ fn run(options: Options) {
 
   // A request that's refused prints nothing and works nothing out, even if it's a list.
   claim if fails { has_done_nothing() }
-  claim never uses Stdout except [Console.print]
+  claim never uses Stdout except [Console.print, Stdout.flush]
 
   limit: Limit = number_between("LIMIT", options.limit, 0, width.max_limit)
   whole = Request { limit, power: options.power, class: request.unrestricted }

@@ -137,3 +137,71 @@ test "an admitted list is advised just when it lacks the memory to go all at onc
     expect_output("1e8 -m 61 --memory 21M", stdout)
   })
 }
+
+// Holds lines until they're flushed, as the runtime does for a file or a pipe. It sees each sweep
+// or sieve start, since that limits the cores first.
+shared type Pipe { held: Text = "", writes: List<Text> = [], held_at_starts: List<Text> = [] }
+
+Pipe is Console {
+  fn print(edit self, line: Str) { @held.add("{line}\n") }
+  fn line(edit self, _line: LogLine) { panic("a list only prints") }
+}
+
+Pipe is Stdout {
+  fn flush(edit self) -> Stdout.flush {
+    @writes.push(replace(edit @held, ""))
+    :done
+  }
+
+  fn write(edit self, _data: [u8]) { panic("a list only prints") }
+
+  fn write_unbuffered(edit self, _data: [u8], _more_ms: Int) -> Stdout.write_unbuffered {
+    panic("a list only prints")
+  }
+}
+
+Pipe is Threads {
+  fn at_most(edit self, _count: Int) { @held_at_starts.push(@held) }
+  fn use_huge_pages(edit self) {}
+}
+
+const slow_list = Listing { limit: 1_000_000_000, power: 0, modulus: 4 }
+const slow_lines: List<Text> = ["0 0\n", "1 25423491\n", "2 1\n", "3 25424042\n"]
+
+// The first is too little for that list to go all at once.
+const tight_allowance = 17 << 20
+const ample_allowance = 1 << 30
+
+test "a slow list writes each line before it starts on another total"
+    with Stdout, Console, Threads = Pipe {} {
+  print_every_class(slow_list, tight_allowance)
+  expect Stdout.writes == slow_lines and Stdout.held == "all 50847534\n"
+  expect Stdout.held_at_starts.size == 5 and Stdout.held_at_starts.all(held => held == "")
+}
+
+test "lines that are worked out at once are written together, before the unrestricted total"
+    with Stdout, Console, Threads = Pipe {} {
+  print_every_class(slow_list, ample_allowance)
+  expect Stdout.writes == [slow_lines.join("")] and Stdout.held == "all 50847534\n"
+  expect Stdout.held_at_starts == ["", ""]
+}
+
+test "quick lines are written in batches" with Stdout, Console, Threads = Pipe {} {
+  print_every_class(Listing { limit: 100, power: 0, modulus: 10_010 }, ample_allowance)
+  expect Stdout.writes.map(write => write.count("\n")) == [2978, 2978, 2978]
+}
+
+test "a list ends at the first write that fails, with no `all` line"
+    with Stdout, Console, Threads = Pipe {} {
+  (allowance, lines) = each((tight_allowance, 1), (ample_allowance, 4))
+  Stdout.flush.answer_next(:failed(each(:full, :closed, :other)))
+  print_every_class(slow_list, allowance)
+  expect Stdout.held == slow_lines[..lines].join("") and Stdout.writes.is_empty()
+  expect Stdout.held_at_starts.size == 1
+}
+
+test "a reader that's only slow gets the whole list" with Stdout, Console, Threads = Pipe {} {
+  Stdout.flush.answer_next(:failed(:busy))
+  print_every_class(slow_list, tight_allowance)
+  expect Stdout.writes.join("") + Stdout.held == slow_lines.join("") + "all 50847534\n"
+}
