@@ -105,6 +105,14 @@ fn lines_per_batch(limit: Limit) -> Int { max(32_768 / (limit.isqrt() + 1), 1) }
 // still get them.
 fn hand_over() -> Bool { Stdout.flush() is :done | :failed(:busy) }
 
+// Returns the total that it printed, so that a claim can add those up.
+fn print_class(remainder: Int, take total: big.Nat) -> big.Nat {
+  Console.print("{remainder} {total}")
+  total
+}
+
+fn print_sum(sum: big.Nat) { Console.print("all {sum}") }
+
 // Prints a line for each remainder, and then the unrestricted total, which is worked out
 // separately. It stops once output is lost, which the runtime reports as the program exits.
 fn print_every_class(listing: Listing, allowance: Int) {
@@ -126,6 +134,23 @@ fn print_every_class(listing: Listing, allowance: Int) {
           0
         }
 
+  // The `all` line comes after a line for each class. It's their sum, and it's also the
+  // unrestricted total that was worked out last.
+  claim before print_class(remainder, _) { remainder == print_class.calls.size }
+  claim before print_sum(printed) {
+    print_class.calls.size == listing.modulus
+      and printed.value() == print_class.calls.sum(call => call.result?.value() else 0)
+      and last total_within(asked, _) returned whole
+      and asked == listing.whole()
+      and printed == whole
+  }
+
+  claim never uses Stdout except [print_class, print_sum, Stdout.flush]
+
+  // Nothing more is worked out once output is lost, and nothing else cuts a list short.
+  claim before total_within(_, _) { hand_over never returned false }
+  claim if succeeds { (print_sum called) == (hand_over never returned false) }
+
   memory.admit_list(listing, allowance)
   fits_at_once = make_room(totals.listing_plan(listing), allowance)
   if not fits_at_once and memory.advice_for(listing) is some(advice) { advise(advice) }
@@ -136,24 +161,28 @@ fn print_every_class(listing: Listing, allowance: Int) {
 
   var sum = big.Nat.zero()
   for remainder in 0..listing.modulus {
+    invariant print_class.calls.size == remainder
+    invariant sum.value() == print_class.calls.sum(call => call.result?.value() else 0)
+
     total = if at_once is some(all) {
       all[remainder]
     } else {
       // The list was admitted on the sieve's need, which is the same for each class that has one.
       prove memory.sieve_bytes(listing.of_class(remainder), memory.counted_cores) <= allowance
+      prove memory.bytes_needed(listing.of_class(remainder)) <= allowance
       total_within(listing.of_class(remainder), allowance)
     }
 
-    Console.print("{remainder} {total}")
-    sum = sum.add(total)
+    sum = sum.add(print_class(remainder, total))
     if (remainder + 1) % batch_lines == 0 and not hand_over() { return }
   }
 
+  prove memory.bytes_needed(listing.whole()) <= allowance
   if sum != total_within(listing.whole(), allowance) {
     panic("the classes don't add up to the whole")
   }
 
-  Console.print("all {sum}")
+  print_sum(sum)
 }
 
 spec fn allowance_in(options: Options) -> Int? {
