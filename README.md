@@ -103,6 +103,19 @@ Each of these is about the runs that don't stop on a check. None says that the t
 - The calculated need is at most 16 MiB plus 240 bytes for each number up to the limit's square root,
   counting 0.
 
+**Lists**
+- The advice's amount is the least whole number of mebibytes with which a list is admitted and works
+  out every class at once, and its calculated need then fits. A refused list's refusal holds that
+  advice just when it's above the refusal's amount, and a single total's never does. Wording the
+  advice, and printing it after a refusal, is only tested.
+- An admitted list is advised once, before any of its work, if it goes a class at a time and some
+  allowance would change that. Otherwise it isn't advised.
+- The `all` line is only printed after a line for each remainder, in order, and only if their totals'
+  sum equals the unrestricted total that's worked out afterwards. So it's proved that every list is
+  checked, whichever way it's worked out, but not that it passes. Wording the lines is only tested.
+- No total starts, and no `all` line is printed, once a batch of lines is found to be lost. Otherwise
+  an admitted list goes on to its `all` line.
+
 ## What's only tested, or checked as it runs
 - **The totals** are tested against a list of primes, the textbook form of the method, and published
   values up to 10^18, on both sides of 2^53. The sweep and the sieve are also tested against each
@@ -119,9 +132,13 @@ Each of these is about the runs that don't stop on a check. None says that the t
     planes and the 16-bit counts at the largest.
 - **The classes add up to the unrestricted total.** That's tested, and checked on every run that lists
   the classes, against a total that's worked out separately.
+- **Lines are handed over within about a second.** From a limit of 2^28 up, each is written before the
+  next total starts. Below that, they go in batches that are sized from the limit, and were measured
+  at under 50 ms on a busy machine. test/slow_lists.py tries a real file, a reader that goes and
+  writes that fail.
 - **The calculated need covers the memory really used.** test/memory.py measures the peak of the built
-  program, at the least allowance and at the one where a list switches from the sieve to the sweep.
-  The need is the size of the tables, with those of four cores, plus 16 MiB for everything else. A
-  list that goes a class at a time can take all but 3 MiB of that.
+  program, at the least allowance and at the advised one, where a list switches from the sieve to the
+  sweep. The need is the size of the tables, with those of four cores, plus 16 MiB for everything
+  else. A list that goes a class at a time can take all but 3 MiB of that.
 - **More cores fit too.** test/many_cores.py has strace tell the program that it has 256, and is
   skipped where strace can't. Those threads have only been measured taking turns on four real cores.
