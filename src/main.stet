@@ -93,12 +93,16 @@ fn make_room(planned: Plan?, allowance: Int) -> Bool {
   true
 }
 
+spec fn only_lacks_memory(listing: Listing, allowance: Int) -> Bool {
+  not memory.goes_at_once(listing, allowance) and memory.advice_for(listing) is not none
+}
+
 fn advise(advice: memory.Advice) {
   Log.line("prime-totals: {system.unquoted_line(advice.message())}")
 }
 
 // How many lines a list works out between writes, since a write for each would slow the quick ones.
-// A line's time grows with the limit's root, so a batch is either one line or a few milliseconds'.
+// A line's time grows with the limit's root, so a batch is one line, or takes milliseconds.
 fn lines_per_batch(limit: Limit) -> Int { max(32_768 / (limit.isqrt() + 1), 1) }
 
 // Writes out the lines so far, and returns false if any were lost. A reader that's only slow will
@@ -125,14 +129,8 @@ fn print_every_class(listing: Listing, allowance: Int) {
 
   // A list that only lacks the memory for that is told so once, before any of its work.
   claim before advise(advice) { advice == memory.advice_for(listing) and has_done_nothing() }
-  claim advise.calls.size
-    == if succeeds
-        and not memory.goes_at_once(listing, allowance)
-        and memory.advice_for(listing) is not none {
-          1
-        } else {
-          0
-        }
+  claim advise.calls.size <= 1
+  claim (advise called) == (succeeds and only_lacks_memory(listing, allowance))
 
   // The `all` line comes after a line for each class. It's their sum, and it's also the
   // unrestricted total that was worked out last.
