@@ -10,13 +10,18 @@ None.
 3. The totals of all the remainder classes add up to the unrestricted total.
 4. A division by a reciprocal gives just what a real division would.
 5. A run never takes more memory than I allowed, and what it takes grows no faster than the limit's
-   square root.
+   square root. A table's need covers its check and its printing, and may also grow with the modulus.
 6. If my request doesn't fit, I'm told how much it needs before any work is done, and allowing that
    much is enough.
 7. If I use the allowance that the advice names, my list is worked out all at once and within it.
    With a mebibyte less, it isn't worked out all at once.
 8. A refused request works nothing out and prints nothing on standard output.
 9. I only see an `all` line once the classes were found to add up to the separately worked total.
+10. A table has each quotient exactly once, in order, and each total in it is just what I'd get by
+    asking for that quotient as my limit.
+11. On every line of a table that shows all the classes, they add up to the last number.
+12. I only see a table's line for the limit once its last number was found to equal the separately
+    worked total.
 
 ## Other rules
 - A remainder that isn't below the modulus is refused, and not reduced.
@@ -31,6 +36,10 @@ None.
   takes. Quick lines are written in batches, so that millions of them stay quick.
 - A list ends at the first batch that can't be written. It only finds that its reader has gone when
   it next writes, so it finishes the class that it's on.
+- A table is never advised, whether it's refused or admitted.
+- A table ends at the first batch of lines that can't be written. It's worked out before its first
+  line, so it only finds then that a write fails or that its reader has gone.
+- A table for a limit of 0 prints nothing, but like any request it's refused below 16 MiB.
 - The allowance isn't compared with what the machine has, so a request is accepted or refused alike
   everywhere. If the machine runs out first, the program says so and exits with 102, unless the
   system kills it.
