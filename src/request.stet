@@ -21,6 +21,23 @@ pub fn Listing.whole(self) -> Request {
   Request { limit: @limit, power: @power, class: unrestricted }
 }
 
+pub const max_table_modulus = 1000
+
+pub type TableModulus = Int where 1 <= it <= max_table_modulus
+
+// The totals at every quotient of the limit, in one class or, with no remainder, in each.
+pub data Table { limit: Limit, power: Power, modulus: TableModulus, remainder: Int? }
+  where if remainder is some(only) { 0 <= only < modulus }
+
+pub fn Table.listing(self) -> Listing {
+  Listing { limit: @limit, power: @power, modulus: @modulus }
+}
+
+// The single request whose answer is the table's last number.
+pub fn Table.last_request(self) -> Request {
+  if @remainder is some(only) { @listing().of_class(only) } else { @listing().whole() }
+}
+
 pub fn Class.has(self, number: Int) -> Bool { number % @modulus == @remainder }
 
 // The factor that all of the class's members share. If it isn't 1, no other member can be prime.

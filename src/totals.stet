@@ -52,12 +52,12 @@ pub fn sieve_bytes(request: Request) -> Size {
   sieve.bytes_needed(request.limit, request.power, request.class.even_modulus())
 }
 
-fn needs_sieve(request: Request) -> Bool {
+pub fn needs_sieve(request: Request) -> Bool {
   request.limit >= 2 and request.class.common_factor() == 1
 }
 
 // What one number adds to the total.
-fn contribution(request: Request, number: Int) -> big.Nat {
+pub fn contribution(request: Request, number: Int) -> big.Nat {
   require number >= 0
   claim result.value()
     == if number <= request.limit
