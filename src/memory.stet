@@ -1,6 +1,7 @@
 // Decides, before any table is made, whether a request fits in the memory that the user allows.
-import ./request { Listing, Request }
+import ./request { Listing, Request, Table }
 import ./sweep/plan { Plan }
+import ./table_lines
 import ./totals
 import ./width { Limit }
 
@@ -135,6 +136,18 @@ pub fn admit_list(listing: Listing, allowance: Int) {
   }
 
   refuse_above(allowance, list_bytes_needed(listing), advice_for(listing))
+}
+
+// A table's check is a single request. The two are counted together, since the heap may keep what
+// the check has freed.
+pub fn table_bytes_needed(asked: Table) -> Int {
+  table_lines.bytes_needed(asked) + bytes_needed(asked.last_request())
+}
+
+// Returns the allowance for the table's check, which is all that the table itself leaves.
+pub fn admit_table(asked: Table, allowance: Int) -> Int {
+  refuse_above(allowance, table_bytes_needed(asked), none)
+  allowance - table_lines.bytes_needed(asked)
 }
 
 inline fn refuse_above(allowance: Int, needed: Int, advice: Advice?) {

@@ -75,3 +75,21 @@ test "a request fits in just what it needs, and not in a byte less" {
   admit(asked, bytes_needed(asked))
   expect admit(asked, bytes_needed(asked) - 1) fails Refusal { .. }
 }
+
+test "a table fits in just what it needs, which leaves enough for its check" (asked: Table) {
+  needed = table_bytes_needed(asked)
+  admit(asked.last_request(), admit_table(asked, needed))
+  expect admit_table(asked, needed - 1) fails Refusal { advice: none, .. }
+}
+
+test "a hundred times the limit takes at most ten times the memory in a table of one width" {
+  small = Table { limit: 100_000_000_000_000, power: 1, modulus: each(1, 10, 997), remainder: none }
+  large = Table { ..small, limit: 100 * small.limit }
+  expect 9 * table_lines.bytes_needed(small) < table_bytes_needed(large)
+  expect table_bytes_needed(large) <= 10 * table_bytes_needed(small)
+}
+
+test "the tables that have to fit the default allowance" {
+  _ = admit_table(Table { limit: Int(10).pow(13), power: 1, modulus: 1, remainder: 0 }, 1 << 30)
+  _ = admit_table(Table { limit: Int(10).pow(12), power: 1, modulus: 10, remainder: none }, 1 << 30)
+}
