@@ -1,15 +1,17 @@
-// prime-totals LIMIT [--power K] [--modulus M [--remainder R]] [--memory SIZE]
+// prime-totals LIMIT [--power K] [--modulus M [--remainder R]] [--quotients] [--memory SIZE]
 import big
 import cli
 import cores
 import settings
 import system
+import ./distinct_quotients
 import ./memory
 import ./notation
-import ./request { Class, Listing, Modulus, Request }
+import ./request { Listing, Modulus, Request, Table }
 import ./sieve
 import ./sweep/plan { Plan }
 import ./sweep/sweep
+import ./table_lines
 import ./totals
 import ./width { Limit, Power }
 
@@ -17,11 +19,15 @@ const name = "prime-totals"
 
 // Counts the primes up to and including LIMIT, or adds up their powers.
 // Write a large number as 1000000, 1_000_000, 1e6 or 10^6.
+// With --quotients, each line has a value V of LIMIT / d, rounded down, and then the totals up to
+// V. For example, the semiprimes up to LIMIT number the sum, over the primes p up to its square
+// root, of the count at LIMIT / p less the count at p - 1.
 data Options {
   limit: Text,
   power: Power = 0,     // add up the primes' Kth powers, so 0 counts them
   modulus: Text?,       // without --remainder, list the total of every class
   remainder: Text?,     // only take the primes that leave R when divided by M
+  quotients: Bool,      // print a line for each distinct LIMIT / d, least first (M up to 1,000)
   memory: Text = "1G",  // the most memory to use, such as 512M or 8G
 }
 
@@ -30,6 +36,7 @@ Options is cli.Cli {
   power as "-p --power K",
   modulus as "-m --modulus M",
   remainder as "-r --remainder R",
+  quotients as "--quotients",
   memory as "--memory SIZE"
 }
 
@@ -183,8 +190,53 @@ fn print_every_class(listing: Listing, allowance: Int) {
   print_sum(sum)
 }
 
+// About how many totals a table prints between writes. Nothing else bounds the memory that its
+// output takes once a write has failed.
+const totals_per_batch = 2048
+
+fn print_line(quotient: Limit, numbers: [big.Nat]) {
+  var line = "{quotient}"
+  for number in numbers { line.add(" {number}") }
+  Console.print(line)
+}
+
+// Prints a line for each quotient of the limit. Like a list, it stops once output is lost.
+fn print_table(asked: Table, allowance: Int) {
+  check_allowance = memory.admit_table(asked, allowance)
+
+  // This goes first, since it also keeps the program to the cores that there's memory for.
+  expected = total_within(asked.last_request(), check_allowance)
+  lines = table_lines.work_out(asked)
+
+  batch_lines = totals_per_batch.ceil_div(if asked.remainder is none { asked.modulus } else { 1 })
+  for index in 0..distinct_quotients.count(asked.limit) {
+    quotient = distinct_quotients.at(asked.limit, index)
+    numbers = lines.totals_at(quotient)
+    if quotient == asked.limit and numbers[numbers.size - 1] != expected {
+      panic("the table's last total isn't the one that was worked out separately")
+    }
+
+    print_line(quotient, numbers)
+    if (index + 1) % batch_lines == 0 and not hand_over() { return }
+  }
+}
+
 spec fn allowance_in(options: Options) -> Int? {
   settings.SizeBase.binary.parse_size(options.memory)
+}
+
+// Returns the modulus, and the one remainder or none for each. With no modulus, every number is in
+// the one class.
+fn classes_in(options: Options) -> (Modulus, Int?) {
+  modulus_text = options.modulus else {
+    if options.remainder is not none { fail Invalid { message: "--remainder needs --modulus" } }
+    return (1, 0)
+  }
+
+  largest = if options.quotients { request.max_table_modulus } else { width.max_limit }
+  modulus: Modulus = number_between("--modulus", modulus_text, 1, largest)
+  remainder_text = options.remainder else return (modulus, none)
+  (modulus, number_between("--remainder", remainder_text, 0, modulus - 1))
 }
 
 fn run(options: Options) {
@@ -201,22 +253,17 @@ fn run(options: Options) {
   claim never uses Stdout except [Console.print, Stdout.flush]
 
   limit: Limit = number_between("LIMIT", options.limit, 0, width.max_limit)
-  whole = Request { limit, power: options.power, class: request.unrestricted }
   allowance = settings.SizeBase.binary.parse_size(options.memory)
     else fail Invalid { message: "--memory has to be a size, such as 512M or 8G" }
 
-  modulus_text = options.modulus else {
-    if options.remainder is not none { fail Invalid { message: "--remainder needs --modulus" } }
-    Console.print("{total_within(whole, allowance)}")
-    return
-  }
-
-  modulus: Modulus = number_between("--modulus", modulus_text, 1, width.max_limit)
-  if options.remainder is some(text) {
-    class = Class { remainder: number_between("--remainder", text, 0, modulus - 1), modulus }
-    Console.print("{total_within(Request { ..whole, class }, allowance)}")
+  (modulus, remainder) = classes_in(options)
+  listing = Listing { limit, power: options.power, modulus }
+  if options.quotients {
+    print_table(Table { limit, power: options.power, modulus, remainder }, allowance)
+  } else if remainder is some(only) {
+    Console.print("{total_within(listing.of_class(only), allowance)}")
   } else {
-    print_every_class(Listing { limit, power: options.power, modulus }, allowance)
+    print_every_class(listing, allowance)
   }
 }
 

@@ -205,3 +205,125 @@ test "a reader that's only slow gets the whole list" with Stdout, Console, Threa
   print_every_class(slow_list, tight_allowance)
   expect Stdout.writes.join("") + Stdout.held == slow_lines.join("") + "all 50847534\n"
 }
+
+test "a table has a line for each quotient" with scenarios {
+  with_tool(() => {
+    expect_output("0 --quotients", "")
+    expect_output("0 --quotients -m 4", "")
+    expect_output("1 --quotients", "1 0\n")
+    expect_output("10 --quotients", "1 0\n2 1\n3 2\n5 3\n10 4\n")
+    expect_output(
+      "100 --quotients",
+      "1 0\n2 1\n3 2\n4 2\n5 3\n6 3\n7 4\n8 4\n9 4\n10 4\n11 5\n12 5\n14 6\n16 6\n20 8\n25 9\n"
+        + "33 11\n50 15\n100 25\n",
+    )
+  })
+}
+
+test "a table of one class has that class on every line" with scenarios {
+  with_tool(() => {
+    expect_output(
+      "110 --quotients -p 1 -m 7 -r 2",
+      "1 0\n2 2\n3 2\n4 2\n5 2\n6 2\n7 2\n8 2\n9 2\n10 2\n11 2\n12 2\n13 2\n15 2\n18 2\n22 2\n"
+        + "27 25\n36 25\n55 62\n110 248\n",
+    )
+    expect_output(
+      "40 --quotients -p 2 -m 1000 -r 5",
+      "1 0\n2 0\n3 0\n4 0\n5 25\n6 25\n8 25\n10 25\n13 25\n20 25\n40 25\n",
+    )
+  })
+}
+
+test "with a modulus alone, a table's lines have every class and their sum" with scenarios {
+  sums_modulo_6 = """
+    1 0 0 0 0 0 0 0
+    2 0 0 2 0 0 0 2
+    3 0 0 2 3 0 0 5
+    4 0 0 2 3 0 0 5
+    5 0 0 2 3 0 5 10
+    6 0 0 2 3 0 5 10
+    7 0 7 2 3 0 5 17
+    8 0 7 2 3 0 5 17
+    10 0 7 2 3 0 5 17
+    13 0 20 2 3 0 16 41
+    17 0 20 2 3 0 33 58
+    26 0 39 2 3 0 56 100
+    53 0 150 2 3 0 226 381
+
+    """
+
+  with_tool(() => {
+    expect_output("53 --quotients -p 1 -m 6", sums_modulo_6)
+    expect_output("3 --quotients -m 1", "1 0 0\n3 2 2\n")
+    expect run_command("10 --quotients -m 4").stdout.ends_with("\n10 0 1 1 2 4\n")
+  })
+}
+
+test "a table of the highest powers is printed in full" with scenarios {
+  var stdout = "", primes = List<Int>(), total = big.Nat.zero()
+  for number in 1..=10201 {
+    if number >= 2 and primes.all(prime => number % prime != 0) {
+      primes.push(number)
+      total = total.add(big.Nat.from_u64(u64(number)).pow(16))
+    }
+
+    if 10201 / (10201 / number) == number { stdout.add("{number} {total}\n") }
+  }
+
+  expect stdout.starts_with("1 0\n2 65536\n3 43112257\n4 43112257\n5 152631002882\n")
+  expect stdout.contains("\n101 202849634977952647261395997685785\n")
+  expect "{total}" == "917106101144673915223172205583056242869001181558337634433059147811"
+  with_tool(() => expect_output("10201 --quotients -p 16", stdout))
+}
+
+test "a table's modulus is at most 1,000" with scenarios {
+  with_tool(() => {
+    range = "--modulus has to be a whole number from 1 to 1,000 "
+    expect_invalid("50 --quotients -m 1001 -r 1", range)
+    expect_invalid("50 --quotients -m 1001", range)
+    expect_invalid("0 --quotients -m 1e18", range)
+    expect_invalid("50 --quotients -m 0", range)
+    expect_invalid("50 --quotients -r 1", "--remainder needs --modulus")
+    expect_invalid("50 --quotients -m 4 -r 4", "--remainder has to be a whole number from 0 to 3")
+  })
+}
+
+test "a table that won't fit is refused with an amount that's enough, and is never advised"
+    with scenarios {
+  with_tool(() => {
+    expect_refusal("1e12 --quotients -p 1 -m 10", 1, 88, "")
+    expect_refusal("0 --quotients", 15, 16, "")
+
+    // As a list, this one is advised at both of these allowances.
+    expect_refusal("1e8 --quotients -m 61", 16, 21, "")
+    expect_refusal("1e8 --quotients -m 61", 20, 21, "")
+    ran = run_command("1e8 --quotients -m 61 --memory 21M")
+    expect ran.exit_code == 0 and ran.stderr == ""
+    expect ran.stdout.ends_with(
+      "\n100000000 {counts_modulo_61.map(n => "{n}").join(" ")} 5761455\n"
+    )
+  })
+}
+
+const narrow_table = Table { limit: 10_000_000, power: 0, modulus: 1, remainder: 0 }
+const wide_table = Table { limit: 25, power: 0, modulus: 1000, remainder: none }
+
+test "a table is written in batches, of fewer lines if they're long"
+    with Stdout, Console, Threads = Pipe {} {
+  (asked, lines) = each((narrow_table, 2048), (wide_table, 3))
+  print_table(asked, ample_allowance)
+  expect Stdout.writes.map(write => write.count("\n")) == [lines, lines, lines]
+}
+
+test "a table ends at the first write that fails" with Stdout, Console, Threads = Pipe {} {
+  Stdout.flush.answer_next(:failed(each(:full, :closed, :other)))
+  print_table(narrow_table, ample_allowance)
+  expect Stdout.held.count("\n") == 2048 and Stdout.writes.is_empty()
+}
+
+test "a reader that's only slow gets the whole table" with Stdout, Console, Threads = Pipe {} {
+  Stdout.flush.answer_next(:failed(:busy))
+  print_table(narrow_table, ample_allowance)
+  printed = Stdout.writes.join("") + Stdout.held
+  expect printed.count("\n") == 6323 and printed.ends_with("\n10000000 664579\n")
+}
