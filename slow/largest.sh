@@ -33,3 +33,13 @@ stet run "$(dirname "$0")/../test/edges.stet" -- slow
 # Six classes are the fewest that go to tallies, so theirs are the largest. The run checks that they
 # add up.
 [ "$("$PROGRAM" 1e18 -m 7 | tail -n 1)" = "all 24739954287740860" ] || { echo "1e18 -m 7 differs"; exit 1; }
+
+# A table of 1,999,999 lines reaches a file in under ten seconds, on four idle cores.
+table=$(mktemp)
+trap 'rm "$table"' EXIT
+timeout 10 "$PROGRAM" 1e12 --quotients -p 1 >"$table"
+[ "$(wc -l <"$table")" -eq 1999999 ] || { echo "1e12 --quotients -p 1 lacks lines"; exit 1; }
+
+# OEIS A006880, at the end of a table of twenty million lines.
+last=$("$PROGRAM" 1e14 --quotients | tail -n 1)
+[ "$last" = "100000000000000 3204941750802" ] || { echo "1e14 --quotients differs"; exit 1; }

@@ -38,3 +38,7 @@ test "limits beside the powers and products of primes, where the steps hand over
 test "so many classes that the rows take several tiles, and most classes start above the root" {
   expect_running_totals<1, 1>(100_000, 1, each(1000, 1994))
 }
+
+test "the widest totals, which only huge limits choose" {
+  expect_running_totals<16, 8>(100_000, width.max_power, 6)
+}

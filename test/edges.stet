@@ -7,6 +7,7 @@
 // With the argument `slow`, it runs the changes of width at the higher limits instead.
 import big
 import exec
+import ../src/full_sieve
 import ../src/request { Listing }
 import ../src/sieve
 import ../src/sweep/pieces { PieceBits }
@@ -14,12 +15,16 @@ import ../src/sweep/wheel { WheelSize }
 import ../src/totals
 import ../src/width { Limit, Power, Width }
 
-// With no remainder, it's a list of every class.
-data Family { power: Power, modulus: Int, remainder: Int? }
+// With no remainder, it's a list of every class. A table has a remainder.
+data Family { power: Power, modulus: Int, remainder: Int?, is_table: Bool = false }
 
 type Method = sieve(Width) | sweep(Width, WheelSize, PieceBits, Size)
 
 fn Family.method(self, limit: Limit) -> Method {
+  if @is_table {
+    return :sieve(width.choose(limit, @power, full_sieve.most_repeats))
+  }
+
   listing = Listing { limit, power: @power, modulus: @modulus }
   planned = if @remainder is some(remainder) {
     totals.plan_for(listing.of_class(remainder))
@@ -41,15 +46,18 @@ fn Family.edges(self, low: Limit, high: Limit) -> List<Limit> {
 
 fn Family.arguments(self, limit: Limit) -> List<Text> {
   class: List<Text> = if @remainder is some(remainder) { ["-r", "{remainder}"] } else { [] }
-  ["{limit}", "-p", "{@power}", "-m", "{@modulus}", "--memory", "4G"] + class
+  form: List<Text> = if @is_table { ["--quotients"] } else { [] }
+  ["{limit}", "-p", "{@power}", "-m", "{@modulus}", "--memory", "4G"] + class + form
 }
 
-// The last number on each line that's printed.
+// The last number on each line that's printed, or on a table's last.
 fn Family.totals(self, limit: Limit) -> List<big.Nat> {
   program = Env.get("PROGRAM") else panic("PROGRAM names the built program")
   printed = exec.output(exec.any_program(program, @arguments(limit)), timeout: 30m)
-  printed.lines()
-    .map(line => big.Nat.parse_decimal(line.words().last() else "") else panic("it's a total"))
+  lines = printed.lines()
+  (if @is_table { lines.last_items(1) } else { lines[..] }).map(
+    line => big.Nat.parse_decimal(line.words().last() else "") else panic("it's a total")
+  )
 }
 
 // Which of those lines count a prime.
@@ -118,6 +126,8 @@ fn whole(power: Power) -> Family { Family { power, modulus: 1, remainder: 0 } }
 // There are too many classes for a sweep.
 fn sieved(power: Power) -> Family { Family { power, modulus: 131, remainder: 2 } }
 
+fn tabled(power: Power) -> Family { Family { ..whole(power), is_table: true } }
+
 const trillion = 1_000_000_000_000
 
 fn main() {
@@ -135,6 +145,7 @@ fn main() {
     sieved(power).check_edges(0, trillion / 10)
     Family { power, modulus: 10, remainder: 7 }.check_edges(0, trillion)
     Family { power, modulus: 37, remainder: none }.check_edges(0, trillion / 1000)
+    tabled(power).check_edges(0, trillion / 100)
   }
 
   // The first power meets each smaller size of piece in the least time.

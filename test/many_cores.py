@@ -24,6 +24,9 @@ REQUESTS = [
     ("1e11 -p 2 -r 1 -m 30030", 0),
     ("1e11 -r 1 -m 131", 2),
     ("7e16 -p 1 -m 1", 30),  # Two sweeps in a row, which leave the least to spare.
+    ("1e10 --quotients -p 1", 0),  # tables, checked by a sweep and by the sieve
+    ("1e10 --quotients -m 10", 20),
+    ("1e9 --quotients -r 1 -m 131", 20),
 ]
 
 

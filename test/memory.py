@@ -23,6 +23,12 @@ REQUESTS = [
     "1e13 -m 263",
     "1e11 -m 101",
     "1e16 -p 1 -m 1",  # Two sweeps in a row, of which the second can't reuse all the first's memory.
+    "1e13 --quotients -p 1",
+    "1e12 --quotients -p 1 -m 10",
+    "1e10 --quotients -p 16",
+    "1e9 --quotients -r 1 -m 997",
+    "1e6 --quotients -p 16 -m 997",  # The longest lines.
+    "1e13 --quotients -r 2 -m 4",  # No tables, and far more output than memory.
 ]
 
 # These are admitted on the sieve's need, and switch to a sweep at this many MiB, as they're advised.
