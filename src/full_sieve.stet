@@ -38,9 +38,16 @@ type Step<h> {
 // The class that the prime takes to a column, and the total of its survivors below the prime.
 data Cofactors<h> { column: Column, remainder: u64, below_prime: Wide<h> }
 
+// Whether totals of these many words hold the bounds on the sums.
+spec fn is_wide_enough(words: Int, half_words: Int, limit: Limit, power: Power) -> Bool {
+  width.holds(words, width.bound(limit, power, 1))
+    and width.holds(half_words, width.bound(limit.isqrt(), power, 3))
+}
+
 // The modulus has to be even.
 pub fn run<n, h>(limit: Limit, power: Power, modulus: u64) -> FullSieve<n, h> {
   require limit >= 1
+  proved require is_wide_enough(n, h, limit, power)
 
   var sieve = start<n, h>(limit, power, modulus)
   sorted = Layers(u32(sieve.root), modulus)

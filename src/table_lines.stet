@@ -6,7 +6,8 @@ import ./request { Request, Table }
 import ./totals
 import ./width { Limit }
 
-pub type Lines { asked: Table, shown: List<ShownClass>, sieved: Sieved? }
+pub type Lines { pub readonly asked: Table, shown: List<ShownClass>, sieved: Sieved? }
+  claim @shown.size == if @asked.remainder is none { @asked.modulus } else { 1 }
 
 // What's worked out once for a class, and not again for each line.
 type ShownClass {
@@ -28,6 +29,8 @@ type Sieved =
   | bits1088(FullSieve<17, 8>)
 
 pub fn work_out(asked: Table) -> Lines {
+  claim result.asked == asked
+
   shown = if asked.remainder is none {
     List.filled_by(asked.modulus, remainder => show(asked.listing().of_class(remainder)))
   } else {
@@ -57,14 +60,25 @@ fn show(request: Request) -> ShownClass {
   }
 }
 
+// One total for one class. Otherwise there's one for each, and they add up to the last number.
+pub spec fn is_full_line(numbers: [big.Nat], asked: Table) -> Bool {
+  if asked.remainder is not none { return numbers.size == 1 }
+  numbers.size == asked.modulus + 1
+    and numbers[asked.modulus].value() == numbers[..asked.modulus].sum(number => number.value())
+}
+
 // The numbers that follow a quotient on its line: one class's total, or each class's and their sum.
 pub fn Lines.totals_at(self, quotient: Limit) -> List<big.Nat> {
+  claim is_full_line(result, @asked)
+
   var line = @shown.map(class => @class_total(class, quotient))
   if @asked.remainder is none { line.push(add_up(line)) }
   line
 }
 
 fn add_up(numbers: [big.Nat]) -> big.Nat {
+  claim result.value() == numbers.sum(number => number.value())
+
   var sum = big.Nat.zero()
   for number in numbers { sum = sum.add(number) }
   sum
