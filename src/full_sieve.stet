@@ -76,6 +76,8 @@ fn start<n, h>(limit: Limit, power: Power, modulus: u64) -> FullSieve<n, h> {
 
 // The size of the tables that `run` would make.
 pub fn bytes_needed(limit: Limit, power: Power, modulus: u64) -> Int {
+  claim 0 <= result <= 4 * modulus * modulus + (170 + 136 * modulus) * (limit.isqrt() + 1)
+
   root = u32(limit.isqrt())
   chosen = width.choose(limit, power, most_repeats)
   columns = classes.column_count(Int(modulus))

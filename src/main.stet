@@ -5,6 +5,7 @@ import cores
 import settings
 import system
 import ./distinct_quotients
+import ./full_sieve
 import ./memory
 import ./notation
 import ./request { Listing, Modulus, Request, Table }
@@ -58,6 +59,13 @@ claim before totals.sweep_totals(started) {
   any Threads.at_most(count) returned _ { is_allowed(memory.sweep_bytes(started, count)) }
 }
 
+claim before table_lines.work_out(started) {
+  any Threads.at_most(count) returned _ {
+    is_allowed(memory.bytes_besides_tables(count) + table_lines.bytes_needed(started))
+  }
+}
+
+claim never uses full_sieve.run except [table_lines.work_out]
 claim never uses sieve.odd_prime_total except [totals.sieve_total]
 claim never uses sweep.odd_prime_totals except [totals.sweep_totals]
 
@@ -72,6 +80,7 @@ spec fn has_done_nothing() -> Bool {
   Console.print never called
     and totals.prime_total never called
     and totals.class_totals never called
+    and table_lines.work_out never called
 }
 
 fn number_between(label: Str, text: Str, low: Int, high: Int) -> Int {
@@ -87,6 +96,10 @@ fn total_within(asked: Request, allowance: Int) -> big.Nat {
     any Threads.at_most(count) returned _ { memory.sieve_bytes(started, count) <= allowance }
   }
 
+  claim if succeeds {
+    any Threads.at_most(count) returned _ { memory.bytes_besides_tables(count) <= allowance }
+  }
+
   memory.admit(asked, allowance)
   may_sweep = make_room(totals.plan_for(asked), allowance)
   if not may_sweep { cores.at_most(memory.cores_for_sieve(asked, allowance)) }
@@ -95,6 +108,8 @@ fn total_within(asked: Request, allowance: Int) -> big.Nat {
 
 // Returns whether there's a sweep that fits, and if so keeps to the cores that there's memory for.
 fn make_room(planned: Plan?, allowance: Int) -> Bool {
+  claim result == memory.sweep_fits(planned, allowance)
+
   count = memory.cores_for(planned else return false, allowance) else return false
   cores.at_most(count)
   true
@@ -202,6 +217,12 @@ fn print_line(quotient: Limit, numbers: [big.Nat]) {
 
 // Prints a line for each quotient of the limit. Like a list, it stops once output is lost.
 fn print_table(asked: Table, allowance: Int) {
+  // Once a table is admitted, its check isn't refused. The two fit the allowance together.
+  claim fails == (memory.table_bytes_needed(asked) > allowance)
+  claim if fails { has_done_nothing() }
+  claim before total_within(_, share) { share + table_lines.bytes_needed(asked) <= allowance }
+  claim advise never called
+
   check_allowance = memory.admit_table(asked, allowance)
 
   // This goes first, since it also keeps the program to the cores that there's memory for.
@@ -243,12 +264,18 @@ fn run(options: Options) {
   // No table is made for a request that wasn't found to fit.
   claim before totals.prime_total(started, _) { memory.admit(request: started) returned _ }
   claim before totals.class_totals(started) { memory.admit_list(listing: started) returned _ }
+  claim before table_lines.work_out(started) { memory.admit_table(asked: started) returned _ }
 
-  // It's the user's own allowance that decides, so nothing that fits it is refused.
-  claim before memory.admit(_, allowance) { allowance == allowance_in(options) }
+  // It's the user's own allowance that decides, so nothing that fits it is refused. A table's
+  // check gets a part of it, and `print_table` claims that that's enough.
+  claim before memory.admit(_, allowance) {
+    allowance == allowance_in(options) or options.quotients
+  }
+
+  claim before memory.admit_table(_, allowance) { allowance == allowance_in(options) }
   claim before memory.admit_list(_, allowance) { allowance == allowance_in(options) }
 
-  // A request that's refused prints nothing and works nothing out, even if it's a list.
+  // A request that's refused prints nothing and works nothing out, even if it's a list or a table.
   claim if fails { has_done_nothing() }
   claim never uses Stdout except [Console.print, Stdout.flush]
 

@@ -24,7 +24,7 @@ pub const counted_cores = 4
 // been measured at up to about a third of this.
 const thread_bytes = mebibyte
 
-fn bytes_besides_tables(cores: Int) -> Int {
+pub fn bytes_besides_tables(cores: Int) -> Int {
   overhead_bytes + max(cores - counted_cores, 0) * thread_bytes
 }
 
@@ -77,8 +77,17 @@ pub fn cores_for_sieve(request: Request, allowance: Int) -> Int {
   counted_cores + (allowance - sieve_bytes(request, counted_cores)) / thread_bytes
 }
 
+pub spec fn sweep_fits(planned: Plan?, allowance: Int) -> Bool {
+  planned is some(sweep) and sweep_bytes(sweep, counted_cores) <= allowance
+}
+
 pub fn admit(request: Request, allowance: Int) {
   claim fails == (bytes_needed(request) > allowance)
+  claim if succeeds {
+    sweep_fits(totals.plan_for(request), allowance)
+      or sieve_bytes(request, counted_cores) <= allowance
+  }
+
   claim if fails Refusal { advice, .. } { advice is none }
 
   // The amount in a refusal is enough, and a mebibyte less isn't.
@@ -141,11 +150,25 @@ pub fn admit_list(listing: Listing, allowance: Int) {
 // A table's check is a single request. The two are counted together, since the heap may keep what
 // the check has freed.
 pub fn table_bytes_needed(asked: Table) -> Int {
+  // For any one modulus, it grows no faster than the limit's square root.
+  claim result <= 32 * mebibyte + (410 + 272 * asked.modulus) * (asked.limit.isqrt() + 1)
+
   table_lines.bytes_needed(asked) + bytes_needed(asked.last_request())
 }
 
 // Returns the allowance for the table's check, which is all that the table itself leaves.
 pub fn admit_table(asked: Table, allowance: Int) -> Int {
+  claim fails == (table_bytes_needed(asked) > allowance)
+  claim if fails Refusal { needed_mebibytes, advice, .. } {
+    (needed_mebibytes - 1) * mebibyte < table_bytes_needed(asked) <= needed_mebibytes * mebibyte
+      and advice is none
+  }
+
+  claim if succeeds {
+    bytes_needed(asked.last_request()) <= result <= allowance
+      and result + table_lines.bytes_needed(asked) == allowance
+  }
+
   refuse_above(allowance, table_bytes_needed(asked), none)
   allowance - table_lines.bytes_needed(asked)
 }

@@ -23,6 +23,8 @@ pub fn coprime_remainders(modulus: u64) -> List<u64> {
 
 // How many of those there are, found without listing them.
 pub fn column_count(modulus: Size) -> Size {
+  claim result <= modulus
+
   var count = modulus, rest = modulus
   for factor in 2..=modulus.isqrt() {
     if rest % factor == 0 { count -= count / factor }
