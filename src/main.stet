@@ -223,6 +223,35 @@ fn print_table(asked: Table, allowance: Int) {
   claim before total_within(_, share) { share + table_lines.bytes_needed(asked) <= allowance }
   claim advise never called
 
+  // The lines go through the quotients in order, and each has the totals that were found for its
+  // own.
+  claim before print_line(quotient, numbers) {
+    print_line.calls.size < distinct_quotients.count(asked.limit)
+      and quotient == distinct_quotients.at(asked.limit, print_line.calls.size)
+      and table_lines.is_full_line(numbers, asked)
+      and last table_lines.Lines.totals_at(source, looked_up) returned found
+      and source.asked == asked
+      and looked_up == quotient
+      and numbers == found
+  }
+
+  // The line for the limit ends with the total that was worked out as a single request.
+  claim before print_line(quotient, numbers) {
+    if quotient == asked.limit {
+      last total_within(checked, _) returned total
+        and checked == asked.last_request()
+        and numbers.last() == total
+    }
+  }
+
+  claim never uses Stdout except [print_line, Stdout.flush]
+
+  // Nothing more is printed once output is lost, and nothing else cuts a table short.
+  claim before print_line(_, _) { hand_over never returned false }
+  claim if succeeds and hand_over never returned false {
+    print_line.calls.size == distinct_quotients.count(asked.limit)
+  }
+
   check_allowance = memory.admit_table(asked, allowance)
 
   // This goes first, since it also keeps the program to the cores that there's memory for.
@@ -231,6 +260,8 @@ fn print_table(asked: Table, allowance: Int) {
 
   batch_lines = totals_per_batch.ceil_div(if asked.remainder is none { asked.modulus } else { 1 })
   for index in 0..distinct_quotients.count(asked.limit) {
+    invariant print_line.calls.size == index
+
     quotient = distinct_quotients.at(asked.limit, index)
     numbers = lines.totals_at(quotient)
     if quotient == asked.limit and numbers[numbers.size - 1] != expected {
