@@ -29,6 +29,7 @@ Build it with `stet release -o out/prime-totals`, and then, in out/:
 | `-p`, `--power K` | Add up the primes' Kth powers, for K from 0 to 16. The default, 0, counts them |
 | `-m`, `--modulus M` | From 1 to 10^18. By itself it lists every class |
 | `-r`, `--remainder R` | Only take the primes that leave R when divided by M. R is below M |
+| `--quotients` | Print a table of the totals at every quotient of the limit, as below. M is then at most 1,000 |
 | `--memory SIZE` | The allowance, such as `512M` or `8G`, in powers of 1,024. The default is `1G` |
 
 It exits with 1 if the request doesn't fit the allowance, with 2 for a mistake in the command line,
@@ -54,6 +55,44 @@ covers four, and each further one takes a mebibyte besides its own tables. On fo
 | `1e12 -m 101` | 0.04 s | 27 MiB | 14 MiB |
 | `1e13 -r 1 -m 1000003` | 0.2 s | 92 MiB | 72 MiB |
 
+## The totals at every quotient
+`--quotients` prints a line for each distinct value V of LIMIT / d, rounded down, from 1 up to LIMIT.
+After V comes the total that asking for V as the limit would give. With `--modulus` alone, that's the
+totals of the remainders 0 to M - 1, and then the unrestricted one.
+
+    $ ./prime-totals 10 --quotients
+    1 0
+    2 1
+    3 2
+    5 3
+    10 4
+    $ ./prime-totals 10 --quotients --modulus 4 | tail -n 1
+    10 0 1 1 2 4
+
+For example, a semiprime is p × q for primes p ≤ q. So each p up to the limit's square root has as
+many as the count at LIMIT / p less the count at p - 1, and one run counts them all:
+
+    $ ./prime-totals 1e11 --quotients | python3 -c '
+    import math, sys
+    count = dict(map(int, line.split()) for line in sys.stdin)
+    limit = max(count)
+    primes = [p for p in range(2, math.isqrt(limit) + 1) if count[p] > count[p - 1]]
+    print(sum(count[limit // p] - count[p - 1] for p in primes))'
+    13959990342
+
+A table is only complete, and checked, once its line for LIMIT is printed. It's worked out before its
+first line, and ends early if a write fails or its reader has gone. Its time and memory grow with the
+number of classes that can hold many primes, even if it only shows one of them. Like any request, it
+needs more where a higher limit makes each total take more words.
+
+| Request, with `--quotients` | Time | Memory needed | Memory used |
+|-|-:|-:|-:|
+| `1e12 -p 1` | 1.4 s | 43 MiB | 30 MiB |
+| `1e13 -p 1` | 7 s | 93 MiB | 80 MiB |
+| `1e14` | 22 s | 178 MiB | 166 MiB |
+| `1e12 -p 1 -m 10` | 5 s | 88 MiB | 75 MiB |
+| `1e9 -r 1 -m 997` | 2.4 s | 261 MiB | 248 MiB |
+
 ## How it works
 It keeps totals only for the distinct values of the limit divided by a whole number, and removes
 composites from them one small prime at a time. There are two forms of that, with the same answers:
@@ -64,6 +103,9 @@ composites from them one small prime at a time. There are two forms of that, wit
 - **The sieve** serves larger moduli and tiny limits, and takes a run for each class of a list. It
   keeps a row for each large quotient, in just the class that's needed, so neither time nor memory
   grows with the number of classes. The top of src/sieve.stet has the method.
+
+Both take short cuts that only leave the limit's own total right. So a table comes from **the full
+sieve**, in src/full_sieve.stet, which keeps every large quotient's total in every class.
 
 ## What's proved
 Each of these is about the runs that don't stop on a check. None says that the totals are right.
@@ -84,7 +126,7 @@ Each of these is about the runs that don't stop on a check. None says that the t
 **Widths**
 - The width that a sieve or a sweep runs at holds any sum of up to R × LIMIT powers of numbers up to
   LIMIT, where R is 3 for the sieve and 16 × (K + 1)! for the sweep. The half width does the same for
-  the limit's square root, with R = 3.
+  the limit's square root, with R = 3. A table's full sieve has the same, with R = 1 for its width.
 - The sweep's width therefore holds 2 × (K + 1)! times the sum of (d × x)^K over every odd d up to the
   root and every odd x up to LIMIT / d, which are the terms that it's built from.
 - In every sweep that starts, a plane's word holds a limb for each of the wheel's numbers up to the
@@ -93,15 +135,18 @@ Each of these is about the runs that don't stop on a check. None says that the t
 - These proofs stop at the sizes. That the program only forms such sums is tested, as below.
 
 **Memory**
-- A request or a list is refused just when its calculated need is above the allowance on the command
+- A request, a list or a table is refused just when its calculated need is above the allowance on the command
   line, and the refusal holds that need rounded up to a mebibyte. Making the request from the other
   arguments, and the message from the refusal, is only tested.
-- A refused request starts no total and prints nothing on standard output. A list is never refused
-  after its first line.
+- A refused request starts no total and prints nothing on standard output. A list or a table is never
+  refused after its first line.
 - A sieve or a sweep only starts once the program is limited to a number of cores on which its
   calculated need, with their threads, fits the allowance.
+- The same goes for a table's full sieve. Its check is only allowed what the full sieve leaves, and
+  that's always enough.
 - The calculated need is at most 16 MiB plus 240 bytes for each number up to the limit's square root,
-  counting 0.
+  counting 0. A table's is at most 32 MiB plus 410 + 272 × M bytes for each, which is far more than
+  most need.
 
 **Lists**
 - The advice's amount is the least whole number of mebibytes with which a list is admitted and works
@@ -116,16 +161,29 @@ Each of these is about the runs that don't stop on a check. None says that the t
 - No total starts, and no `all` line is printed, once a batch of lines is found to be lost. Otherwise
   an admitted list goes on to its `all` line.
 
+**Tables**
+- A table's lines are for just the limit's quotients, each once and in ascending order. It stops once
+  a batch of lines is found to be lost, and otherwise goes on to the line for the limit. It's never
+  advised.
+- A line of every class has a total for each, and its last number is their exact sum. That those are
+  the totals that single requests give is only tested, and so is wording the lines.
+- The line for the limit is only printed if its last number equals the total that was worked out as a
+  single request. So it's proved that every table is checked, but not that it passes.
+
 ## What's only tested, or checked as it runs
 - **The totals** are tested against a list of primes, the textbook form of the method, and published
   values up to 10^18, on both sides of 2^53. The sweep and the sieve are also tested against each
   other.
+- **A table's totals** are tested against a list of primes and against single requests: on every line
+  at small limits, and on some of the lines up to 10^12, in test/tables.py. That also counts the
+  semiprimes, and tries a reader that goes and writes that fail. A run only checks its last number.
 - **No sum outgrows its bound.** Wherever a total, a plane, a tally or a 16-bit count could overflow,
   that's checked, and would stop the program with no answer rather than wrap. The tests try the
   places with the least room:
   - test/edges.stet finds the limits where the method, the width, the wheel or the size of the pieces
     changes, and checks that the totals on the two sides agree. It goes to 3 × 10^13 at every power
-    and to 10^18 at the first, and less far for the sieve, for one class and for a list.
+    and to 10^18 at the first, and less far for the sieve, for one class, for a list
+    and for a table.
   - slow/largest.sh adds every change of the sweep's width up to 10^18, and of the sieve's up to 10^14.
     The gate doesn't run it.
   - Other tests compare the sweep's real sums with the proved bound at small limits, and fill the
@@ -138,7 +196,7 @@ Each of these is about the runs that don't stop on a check. None says that the t
   writes that fail.
 - **The calculated need covers the memory really used.** test/memory.py measures the peak of the built
   program, at the least allowance and at the advised one, where a list switches from the sieve to the
-  sweep. The need is the size of the tables, with those of four cores, plus 16 MiB for everything
+  sweep, and for tables. The need is the size of the tables, with those of four cores, plus 16 MiB for everything
   else. A list that goes a class at a time can take all but 3 MiB of that.
 - **More cores fit too.** test/many_cores.py has strace tell the program that it has 256, and is
   skipped where strace can't. Those threads have only been measured taking turns on four real cores.

@@ -20,9 +20,9 @@ const name = "prime-totals"
 
 // Counts the primes up to and including LIMIT, or adds up their powers.
 // Write a large number as 1000000, 1_000_000, 1e6 or 10^6.
-// With --quotients, each line has a value V of LIMIT / d, rounded down, and then the totals up to
-// V. For example, the semiprimes up to LIMIT number the sum, over the primes p up to its square
-// root, of the count at LIMIT / p less the count at p - 1.
+// With --quotients, each line has a value V of LIMIT / d, rounded down, and the total up to V, or
+// with --modulus alone, each class's total and then their sum. So to count the semiprimes up to
+// LIMIT, add up the count at LIMIT / p less that at p - 1, for each prime p up to its square root.
 data Options {
   limit: Text,
   power: Power = 0,     // add up the primes' Kth powers, so 0 counts them
