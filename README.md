@@ -83,7 +83,7 @@ many as the count at LIMIT / p less the count at p - 1, and one run counts them 
 A table is only complete, and checked, once its line for LIMIT is printed. It's worked out before its
 first line, and ends early if a write fails or its reader has gone. Its time and memory grow with the
 number of classes that can hold many primes, even if it only shows one of them. Like any request, it
-needs more where a higher limit makes each total take more words.
+needs more where a higher limit makes each total take more words. On four cores of a Xeon:
 
 | Request, with `--quotients` | Time | Memory needed | Memory used |
 |-|-:|-:|-:|
@@ -135,9 +135,9 @@ Each of these is about the runs that don't stop on a check. None says that the t
 - These proofs stop at the sizes. That the program only forms such sums is tested, as below.
 
 **Memory**
-- A request, a list or a table is refused just when its calculated need is above the allowance on the command
-  line, and the refusal holds that need rounded up to a mebibyte. Making the request from the other
-  arguments, and the message from the refusal, is only tested.
+- A request, a list or a table is refused just when its calculated need is above the allowance on the
+  command line, and the refusal holds that need rounded up to a mebibyte. Making the request from the
+  other arguments, and the message from the refusal, is only tested.
 - A refused request starts no total and prints nothing on standard output. A list or a table is never
   refused after its first line.
 - A sieve or a sweep only starts once the program is limited to a number of cores on which its
@@ -196,7 +196,7 @@ Each of these is about the runs that don't stop on a check. None says that the t
   writes that fail.
 - **The calculated need covers the memory really used.** test/memory.py measures the peak of the built
   program, at the least allowance and at the advised one, where a list switches from the sieve to the
-  sweep, and for tables. The need is the size of the tables, with those of four cores, plus 16 MiB for everything
-  else. A list that goes a class at a time can take all but 3 MiB of that.
+  sweep, and for tables. The need is the size of the tables, with those of four cores, plus 16 MiB for
+  everything else. A list that goes a class at a time can take all but 3 MiB of that.
 - **More cores fit too.** test/many_cores.py has strace tell the program that it has 256, and is
   skipped where strace can't. Those threads have only been measured taking turns on four real cores.
