@@ -78,6 +78,8 @@ pub fn cores_for_sieve(request: Request, allowance: Int) -> Int {
 }
 
 pub spec fn sweep_fits(planned: Plan?, allowance: Int) -> Bool {
+  opaque
+
   planned is some(sweep) and sweep_bytes(sweep, counted_cores) <= allowance
 }
 
