@@ -4,8 +4,8 @@
 None.
 
 ## Rules that must always hold
-1. The total that I get is exact: each prime up to and including my limit, in my class, counts once,
-   and nothing else does.
+1. The total that I get is exact: each prime in my range and my class counts once, also when it's at
+   either end, and nothing else does. Without `--from`, my range is all up to and including my limit.
 2. No total overflows, however large my limit and my power are.
 3. The totals of all the remainder classes add up to the unrestricted total.
 4. A division by a reciprocal gives just what a real division would.
@@ -22,6 +22,7 @@ None.
 11. On every line of a table that shows all the classes, they add up to the last number.
 12. I only see a table's line for the limit once its last number was found to equal the separately
     worked total.
+13. The totals from A to B and from B + 1 to C add up to the total from A to C.
 
 ## Other rules
 - A remainder that isn't below the modulus is refused, and not reduced.
@@ -32,6 +33,10 @@ None.
 - A list is advised of the least whole number of mebibytes that has it worked out all at once: after
   its refusal, if that's above the refusal's amount, or before its first class, if it's admitted and
   only lacks the memory. Advice is one line on standard error, and changes nothing else.
+- A range's need has room for the tables of both its ends, LIMIT and A - 1, since the heap may keep
+  what one has freed. If only one end can be swept within the allowance, LIMIT comes first. An A of
+  0, 1 or 2 needs nothing more, and is refused and advised just as if there were no `--from`.
+- `--from` with `--quotients` is reported before any mistake in A.
 - A list's finished line reaches a file or a pipe within about a second, however long the next class
   takes. Quick lines are written in batches, so that millions of them stay quick.
 - A list ends at the first batch that can't be written. It only finds that its reader has gone when
