@@ -1,5 +1,5 @@
 // Decides, before any table is made, whether a request fits in the memory that the user allows.
-import ./request { Listing, Request, Table }
+import ./request { Listing, Range, Request, Table }
 import ./sweep/plan { Plan }
 import ./table_lines
 import ./totals
@@ -98,6 +98,55 @@ pub fn admit(request: Request, allowance: Int) {
   }
 
   refuse_above(allowance, bytes_needed(request), none)
+}
+
+// What one end of a range needs at the least, and what it needs to be swept if it can be.
+data Need { least: Int, quick: Int }
+
+fn Need.new(least: Int, planned: Plan?) -> Need {
+  sweep = planned else return Need { least, quick: least }
+  Need { least, quick: max(least, sweep_bytes(sweep, counted_cores)) }
+}
+
+// The allowances that a range's two ends are worked out in.
+pub data Shares { upper: Int, lower: Int }
+
+// Both ends' tables are counted, since the heap may keep what one has freed while the other is
+// worked out. They have the overhead in common.
+pub fn together(upper_bytes: Int, lower_bytes: Int) -> Int {
+  upper_bytes + lower_bytes - overhead_bytes
+}
+
+// Makes room to sweep the upper end if it can, which is the slower, and then the lower. Each gets
+// half of what's spare, since an end with none would keep both to the counted cores.
+fn share_out(allowance: Int, upper: Need, lower: Need) -> Shares {
+  upper_bytes = if together(upper.quick, lower.least) <= allowance {
+    upper.quick
+  } else {
+    upper.least
+  }
+
+  lower_bytes = if together(upper_bytes, lower.quick) <= allowance {
+    lower.quick
+  } else {
+    lower.least
+  }
+
+  spare = allowance - together(upper_bytes, lower_bytes)
+  Shares { upper: upper_bytes + spare - spare / 2, lower: lower_bytes + spare / 2 }
+}
+
+fn request_need(request: Request) -> Need { Need(bytes_needed(request), totals.plan_for(request)) }
+
+pub fn range_bytes_needed(range: Range) -> Int {
+  upper_bytes = bytes_needed(range.upper)
+  together(upper_bytes, bytes_needed(range.lower() else return upper_bytes))
+}
+
+pub fn admit_range(range: Range, allowance: Int) -> Shares {
+  refuse_above(allowance, range_bytes_needed(range), none)
+  lower = range.lower() else return Shares { upper: allowance, lower: 0 }
+  share_out(allowance, request_need(range.upper), request_need(lower))
 }
 
 // A class at a time, none needs more than the one that 1 is in. A list also works out the

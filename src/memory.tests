@@ -93,3 +93,37 @@ test "the tables that have to fit the default allowance" {
   _ = admit_table(Table { limit: Int(10).pow(13), power: 1, modulus: 1, remainder: 0 }, 1 << 30)
   _ = admit_table(Table { limit: Int(10).pow(12), power: 1, modulus: 10, remainder: none }, 1 << 30)
 }
+
+const mid_range = Range {
+  first: 700_000_000,
+  upper: Request { limit: 1_000_000_000, power: 0, class: Class { remainder: 1, modulus: 61 } },
+}
+
+test "a range fits in just what it needs, which leaves enough for each end" (
+  upper: Request,
+  pick: Limit,
+) {
+  range = Range { first: pick % (upper.limit + 1), upper }
+  needed = range_bytes_needed(range)
+  shares = admit_range(range, needed)
+  admit(upper, shares.upper)
+  if range.lower() is some(lower) { admit(lower, shares.lower) }
+  expect admit_range(range, needed - 1) fails Refusal { advice: none, .. }
+}
+
+test "a range that leaves no prime out needs no more than its limit, and has the whole allowance" {
+  range = Range { ..mid_range, first: each(0, 1, 2) }
+  expect range_bytes_needed(range) == bytes_needed(range.upper)
+  expect admit_range(range, 1 << 30).upper == 1 << 30
+}
+
+test "a range's upper end is the first to get room for a sweep" {
+  upper = request_need(mid_range.upper)
+  lower = request_need(mid_range.lower() else panic("it leaves primes out"))
+  expect upper.least < upper.quick and lower.least < lower.quick
+
+  one = admit_range(mid_range, together(upper.quick, lower.quick) - 1)
+  expect one.upper >= upper.quick and lower.least <= one.lower < lower.quick
+  expect admit_range(mid_range, together(upper.quick, lower.quick) + 2 * mebibyte)
+    == Shares { upper: upper.quick + mebibyte, lower: lower.quick + mebibyte }
+}

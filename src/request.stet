@@ -21,6 +21,17 @@ pub fn Listing.whole(self) -> Request {
   Request { limit: @limit, power: @power, class: unrestricted }
 }
 
+// The primes from `first` up to a request's limit. Their total is that of the request, which is the
+// range's upper end, less that of its lower end.
+pub data Range { first: Limit, upper: Request } where first <= upper.limit
+
+// The request for the primes that the range leaves out, or none if it leaves out no prime.
+pub fn Range.lower(self) -> Request? { Request { ..@upper, limit: try limit_below(@first) } }
+
+fn limit_below(first: Limit) -> Limit? {
+  if first <= 2 { none } else { first - 1 }
+}
+
 pub const max_table_modulus = 1000
 
 pub type TableModulus = Int where 1 <= it <= max_table_modulus
