@@ -8,7 +8,7 @@ import ./distinct_quotients
 import ./full_sieve
 import ./memory
 import ./notation
-import ./request { Listing, Modulus, Request, Table }
+import ./request { Listing, Modulus, Range, Request, Table }
 import ./sieve
 import ./sweep/plan { Plan }
 import ./sweep/sweep
@@ -104,6 +104,17 @@ fn total_within(asked: Request, allowance: Int) -> big.Nat {
   may_sweep = make_room(totals.plan_for(asked), allowance)
   if not may_sweep { cores.at_most(memory.cores_for_sieve(asked, allowance)) }
   totals.prime_total(asked, may_sweep)
+}
+
+fn range_total(range: Range, allowance: Int) -> big.Nat {
+  shares = memory.admit_range(range, allowance)
+  total = total_within(range.upper, shares.upper)
+  lower = range.lower() else return total
+  difference(total, total_within(lower, shares.lower))
+}
+
+fn difference(upper: big.Nat, lower: big.Nat) -> big.Nat {
+  upper.checked_sub(lower) else panic("a total is less than the one up to a lower limit")
 }
 
 // Returns whether there's a sweep that fits, and if so keeps to the cores that there's memory for.
@@ -319,7 +330,7 @@ fn run(options: Options) {
   if options.quotients {
     print_table(Table { limit, power: options.power, modulus, remainder }, allowance)
   } else if remainder is some(only) {
-    Console.print("{total_within(listing.of_class(only), allowance)}")
+    Console.print("{range_total(Range { first: 0, upper: listing.of_class(only) }, allowance)}")
   } else {
     print_every_class(listing, allowance)
   }

@@ -327,3 +327,57 @@ test "a reader that's only slow gets the whole table" with Stdout, Console, Thre
   printed = Stdout.writes.join("") + Stdout.held
   expect printed.count("\n") == 6323 and printed.ends_with("\n10000000 664579\n")
 }
+
+type SmallNumber = Int where 0 <= it <= 20_000
+type SmallModulus = Int where 1 <= it <= 40
+
+// The plain version tries each number in the range, and subtracts nothing.
+fn plain_total(first: Int, last: Int, power: Power, remainder: Int, modulus: Int) -> big.Nat {
+  var total = big.Nat.zero()
+  for number in first..=last {
+    if number % modulus == remainder and is_prime(number) {
+      total = total.add(big.Nat.from_u64(u64(number)).pow(power))
+    }
+  }
+
+  total
+}
+
+fn is_prime(number: Int) -> Bool {
+  for factor in 2..=number.isqrt() {
+    if number % factor == 0 { return false }
+  }
+
+  number >= 2
+}
+
+fn total_from(first: Int, limit: Int, power: Power, remainder: Int, modulus: Int) -> big.Nat {
+  upper = Listing { limit, power, modulus }.of_class(remainder)
+  range_total(Range { first, upper }, ample_allowance)
+}
+
+test "every small range has the primes at both its ends, and no others" with Threads = Pipe {} {
+  (remainder, modulus) = each((0, 1), (2, 3), (2, 4), (3, 4), (5, 10))
+  for last in 0..=50 {
+    for first in 0..=last {
+      expect total_from(first, last, 1, remainder, modulus)
+        == plain_total(first, last, 1, remainder, modulus)
+    }
+  }
+}
+
+test "a range matches its primes, and two that meet add up to the one that spans them" (
+  ends: [SmallNumber; 3],
+  power: Power,
+  modulus: SmallModulus,
+  pick: u8,
+) with Threads = Pipe {} {
+  sorted = ends.sorted()
+  (first, middle, last) = (sorted[0], sorted[1], sorted[2] + 1)
+  remainder = pick % modulus
+  spanning = total_from(first, last, power, remainder, modulus)
+  expect spanning == plain_total(first, last, power, remainder, modulus)
+  expect total_from(first, middle, power, remainder, modulus)
+      .add(total_from(middle + 1, last, power, remainder, modulus))
+    == spanning
+}
