@@ -8,7 +8,7 @@ import ./distinct_quotients
 import ./full_sieve
 import ./memory
 import ./notation
-import ./request { Listing, Modulus, Range, Request, Table }
+import ./request { Listing, Modulus, Range, RangeListing, Request, Table }
 import ./sieve
 import ./sweep/plan { Plan }
 import ./sweep/sweep
@@ -126,8 +126,8 @@ fn make_room(planned: Plan?, allowance: Int) -> Bool {
   true
 }
 
-spec fn only_lacks_memory(listing: Listing, allowance: Int) -> Bool {
-  not memory.goes_at_once(listing, allowance) and memory.advice_for(listing) is not none
+spec fn only_lacks_memory(range: RangeListing, allowance: Int) -> Bool {
+  not memory.goes_at_once(range, allowance) and memory.advice_for(range) is not none
 }
 
 fn advise(advice: memory.Advice) {
@@ -150,29 +150,56 @@ fn print_class(remainder: Int, take total: big.Nat) -> big.Nat {
 
 fn print_sum(sum: big.Nat) { Console.print("all {sum}") }
 
+// One end of a list's range, with its share of the allowance.
+type End { listing: Listing, allowance: Int, at_once: List<big.Nat>? }
+
+// Works out every class at once, if there's room to.
+fn End.new(listing: Listing, allowance: Int) -> End {
+  fits = make_room(totals.listing_plan(listing), allowance)
+  End { listing, allowance, at_once: if fits { some(totals.class_totals(listing)) } else { none } }
+}
+
+fn End.class_total(self, remainder: Int) -> big.Nat {
+  if @at_once is some(all) { return all[remainder] }
+
+  // The list was admitted on the sieve's need, which is the same for each class that has one.
+  prove memory.sieve_bytes(@listing.of_class(remainder), memory.counted_cores) <= @allowance
+  prove memory.bytes_needed(@listing.of_class(remainder)) <= @allowance
+  total_within(@listing.of_class(remainder), @allowance)
+}
+
+// Whether every class was worked out at once at the upper end, and at the lower if it can be.
+spec fn went_at_once(range: RangeListing) -> Bool {
+  totals.class_totals(listing: range.upper) called
+    and if range.lower() is some(lower) and totals.listing_plan(lower) is not none {
+      totals.class_totals(listing: lower) called
+    }
+}
+
 // Prints a line for each remainder, and then the unrestricted total, which is worked out
 // separately. It stops once output is lost, which the runtime reports as the program exits.
-fn print_every_class(listing: Listing, allowance: Int) {
+fn print_every_class(range: RangeListing, allowance: Int) {
   // Once a list is admitted, none of its parts is refused.
-  claim fails == (memory.list_bytes_needed(listing) > allowance)
+  claim fails == (memory.list_bytes_needed(range) > allowance)
   claim if fails { has_done_nothing() }
 
   // So the allowance that the advice names does what it says, and a mebibyte less doesn't.
-  claim (totals.class_totals called) == memory.goes_at_once(listing, allowance)
+  claim went_at_once(range) == memory.goes_at_once(range, allowance)
+  claim before totals.class_totals(started) { started == range.upper or started == range.lower() }
 
   // A list that only lacks the memory for that is told so once, before any of its work.
-  claim before advise(advice) { advice == memory.advice_for(listing) and has_done_nothing() }
+  claim before advise(advice) { advice == memory.advice_for(range) and has_done_nothing() }
   claim advise.calls.size <= 1
-  claim (advise called) == (succeeds and only_lacks_memory(listing, allowance))
+  claim (advise called) == (succeeds and only_lacks_memory(range, allowance))
 
   // The `all` line comes after a line for each class. It's their sum, and it's also the
   // unrestricted total that was worked out last.
   claim before print_class(remainder, _) { remainder == print_class.calls.size }
   claim before print_sum(printed) {
-    print_class.calls.size == listing.modulus
+    print_class.calls.size == range.upper.modulus
       and printed.value() == print_class.calls.sum(call => call.result?.value() else 0)
-      and last total_within(asked, _) returned whole
-      and asked == listing.whole()
+      and last range_total(asked, _) returned whole
+      and asked == range.whole()
       and printed == whole
   }
 
@@ -182,36 +209,30 @@ fn print_every_class(listing: Listing, allowance: Int) {
   claim before total_within(_, _) { hand_over never returned false }
   claim if succeeds { (print_sum called) == (hand_over never returned false) }
 
-  memory.admit_list(listing, allowance)
-  fits_at_once = make_room(totals.listing_plan(listing), allowance)
-  if not fits_at_once and memory.advice_for(listing) is some(advice) { advise(advice) }
-  at_once = if fits_at_once { some(totals.class_totals(listing)) } else { none }
+  shares = memory.admit_list(range, allowance)
+  lacks_memory = memory.quick_list_bytes(range) > allowance
+  if lacks_memory and memory.advice_for(range) is some(advice) { advise(advice) }
+  upper = End(range.upper, shares.upper)
+  lower = if range.lower() is some(listing) { some(End(listing, shares.lower)) } else { none }
 
   // Lines that were worked out at once have nothing to wait for until after the last.
-  batch_lines = max(lines_per_batch(listing.limit), if fits_at_once { listing.modulus } else { 1 })
+  is_known = upper.at_once is not none and (lower is none or lower?.at_once is not none)
+  Listing { limit, modulus, .. } = range.upper
+  batch_lines = max(lines_per_batch(limit), if is_known { modulus } else { 1 })
 
   var sum = big.Nat.zero()
-  for remainder in 0..listing.modulus {
+  for remainder in 0..modulus {
     invariant print_class.calls.size == remainder
     invariant sum.value() == print_class.calls.sum(call => call.result?.value() else 0)
 
-    total = if at_once is some(all) {
-      all[remainder]
-    } else {
-      // The list was admitted on the sieve's need, which is the same for each class that has one.
-      prove memory.sieve_bytes(listing.of_class(remainder), memory.counted_cores) <= allowance
-      prove memory.bytes_needed(listing.of_class(remainder)) <= allowance
-      total_within(listing.of_class(remainder), allowance)
-    }
-
+    var total = upper.class_total(remainder)
+    if lower is some(end) { total = difference(total, end.class_total(remainder)) }
     sum = sum.add(print_class(remainder, total))
     if (remainder + 1) % batch_lines == 0 and not hand_over() { return }
   }
 
-  prove memory.bytes_needed(listing.whole()) <= allowance
-  if sum != total_within(listing.whole(), allowance) {
-    panic("the classes don't add up to the whole")
-  }
+  prove memory.range_bytes_needed(range.whole()) <= allowance
+  if sum != range_total(range.whole(), allowance) { panic("the classes don't add up to the whole") }
 
   print_sum(sum)
 }
@@ -305,7 +326,12 @@ fn classes_in(options: Options) -> (Modulus, Int?) {
 fn run(options: Options) {
   // No table is made for a request that wasn't found to fit.
   claim before totals.prime_total(started, _) { memory.admit(request: started) returned _ }
-  claim before totals.class_totals(started) { memory.admit_list(listing: started) returned _ }
+  claim before totals.class_totals(started) {
+    any memory.admit_list(range, _) returned _ {
+      started == range.upper or started == range.lower()
+    }
+  }
+
   claim before table_lines.work_out(started) { memory.admit_table(asked: started) returned _ }
 
   // It's the user's own allowance that decides, so nothing that fits it is refused. A table's
@@ -326,13 +352,13 @@ fn run(options: Options) {
     else fail Invalid { message: "--memory has to be a size, such as 512M or 8G" }
 
   (modulus, remainder) = classes_in(options)
-  listing = Listing { limit, power: options.power, modulus }
+  range = RangeListing { first: 0, upper: Listing { limit, power: options.power, modulus } }
   if options.quotients {
     print_table(Table { limit, power: options.power, modulus, remainder }, allowance)
   } else if remainder is some(only) {
-    Console.print("{range_total(Range { first: 0, upper: listing.of_class(only) }, allowance)}")
+    Console.print("{range_total(range.of_class(only), allowance)}")
   } else {
-    print_every_class(listing, allowance)
+    print_every_class(range, allowance)
   }
 }
 

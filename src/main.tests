@@ -165,7 +165,11 @@ Pipe is Threads {
   fn use_huge_pages(edit self) {}
 }
 
-const slow_list = Listing { limit: 1_000_000_000, power: 0, modulus: 4 }
+const slow_list = RangeListing {
+  first: 0,
+  upper: Listing { limit: 1_000_000_000, power: 0, modulus: 4 },
+}
+
 const slow_lines: List<Text> = ["0 0\n", "1 25423491\n", "2 1\n", "3 25424042\n"]
 
 // The first is too little for that list to go all at once.
@@ -187,7 +191,8 @@ test "lines that are worked out at once are written together, before the unrestr
 }
 
 test "quick lines are written in batches" with Stdout, Console, Threads = Pipe {} {
-  print_every_class(Listing { limit: 100, power: 0, modulus: 10_010 }, ample_allowance)
+  upper = Listing { limit: 100, power: 0, modulus: 10_010 }
+  print_every_class(RangeListing { first: 0, upper }, ample_allowance)
   expect Stdout.writes.map(write => write.count("\n")) == [2978, 2978, 2978]
 }
 
@@ -380,4 +385,42 @@ test "a range matches its primes, and two that meet add up to the one that spans
   expect total_from(first, middle, power, remainder, modulus)
       .add(total_from(middle + 1, last, power, remainder, modulus))
     == spanning
+}
+
+test "a range's list matches its primes" (
+  ends: [SmallNumber; 2],
+  power: Power,
+  modulus: SmallModulus,
+) with Stdout, Console, Threads = Pipe {} {
+  (first, limit) = (min(ends[0], ends[1]), max(ends[0], ends[1]))
+  var expected = ""
+  for remainder in 0..modulus {
+    expected.add("{remainder} {plain_total(first, limit, power, remainder, modulus)}\n")
+  }
+
+  expected.add("all {plain_total(first, limit, power, 0, 1)}\n")
+  print_every_class(
+    RangeListing { first, upper: Listing { limit, power, modulus } },
+    ample_allowance,
+  )
+  expect Stdout.writes.join("") + Stdout.held == expected
+}
+
+// Up to 10^8, there are 2,880,504 primes that are 1 modulo 4, and 2,880,950 that are 3.
+const slow_range = RangeListing { ..slow_list, first: 100_000_000 }
+const slow_range_lines: List<Text> = ["0 0\n", "1 22542987\n", "2 0\n", "3 22543092\n"]
+
+test "a range's lines are written one by one, until there's room to sweep both its ends"
+    with Stdout, Console, Threads = Pipe {} {
+  quick = memory.quick_list_bytes(slow_range)
+  in_one: List<Text> = [slow_range_lines.join("")]
+  (allowance, starts, writes) = each(
+    (memory.list_bytes_needed(slow_range), 10, slow_range_lines),
+    (quick - 1, 7, slow_range_lines),
+    (quick, 4, in_one),
+  )
+
+  print_every_class(slow_range, allowance)
+  expect Stdout.writes == writes and Stdout.held == "all 45086079\n"
+  expect Stdout.held_at_starts == List.filled(starts, "")
 }

@@ -1,5 +1,5 @@
 // Decides, before any table is made, whether a request fits in the memory that the user allows.
-import ./request { Listing, Range, Request, Table }
+import ./request { Listing, Range, RangeListing, Request, Table }
 import ./sweep/plan { Plan }
 import ./table_lines
 import ./totals
@@ -44,6 +44,11 @@ fn least_bytes(planned: Plan?, otherwise: Int) -> Int {
 // The need grows no faster than the limit's square root, whatever the power and the modulus are.
 spec fn is_within_root(bytes: Int, limit: Limit) -> Bool {
   bytes <= 16 * mebibyte + 240 * (limit.isqrt() + 1)
+}
+
+// A range that leaves primes out has a second end, which is below its first number.
+spec fn is_within_roots(bytes: Int, limit: Limit, first: Limit) -> Bool {
+  is_within_root(if first <= 2 { bytes } else { bytes - 240 * ((first - 1).isqrt() + 1) }, limit)
 }
 
 pub fn bytes_needed(request: Request) -> Int {
@@ -149,53 +154,84 @@ pub fn admit_range(range: Range, allowance: Int) -> Shares {
   share_out(allowance, request_need(range.upper), request_need(lower))
 }
 
-// A class at a time, none needs more than the one that 1 is in. A list also works out the
-// unrestricted total, once it's done with the classes' tables.
-pub fn list_bytes_needed(listing: Listing) -> Int {
+// What one end of a list needs. A class at a time, none needs more than the one that 1 is in. A
+// list also works out the unrestricted total, once it's done with the classes' tables.
+pub fn end_bytes_needed(listing: Listing) -> Int {
   claim is_within_root(result, listing.limit)
 
   of_one = sieve_bytes(listing.of_class(1 % listing.modulus), counted_cores)
   max(least_bytes(totals.listing_plan(listing), of_one), bytes_needed(listing.whole()))
 }
 
-// Whether a list is admitted, and has room for the sweep that works out every class at once.
-pub spec fn goes_at_once(listing: Listing, allowance: Int) -> Bool {
-  list_bytes_needed(listing) <= allowance
-    and totals.listing_plan(listing) is some(planned)
-    and sweep_bytes(planned, counted_cores) <= allowance
+fn end_need(listing: Listing) -> Need {
+  Need(end_bytes_needed(listing), totals.listing_plan(listing))
+}
+
+pub fn list_bytes_needed(range: RangeListing) -> Int {
+  claim is_within_roots(result, range.upper.limit, range.first)
+
+  upper_bytes = end_bytes_needed(range.upper)
+  together(upper_bytes, end_bytes_needed(range.lower() else return upper_bytes))
+}
+
+// What a list needs for a sweep at each end that can have one.
+pub fn quick_list_bytes(range: RangeListing) -> Int {
+  upper_bytes = end_need(range.upper).quick
+  together(upper_bytes, end_need(range.lower() else return upper_bytes).quick)
+}
+
+// What a list's lower end takes from the allowance, with its sweep if it can have one.
+spec fn bytes_for_lower_end(range: RangeListing) -> Int {
+  lower = range.lower() else return 0
+  swept = if totals.listing_plan(lower) is some(planned) {
+    sweep_bytes(planned, counted_cores)
+  } else {
+    0
+  }
+
+  max(end_bytes_needed(lower), swept) - overhead_bytes
+}
+
+// Whether a list is admitted, and has room for the sweeps that work out every class at once.
+pub spec fn goes_at_once(range: RangeListing, allowance: Int) -> Bool {
+  left = allowance - bytes_for_lower_end(range)
+  end_bytes_needed(range.upper) <= left
+    and totals.listing_plan(range.upper) is some(planned)
+    and sweep_bytes(planned, counted_cores) <= left
 }
 
 // Returns none if no allowance would let the list work out every class at once.
-pub fn advice_for(listing: Listing) -> Advice? {
+pub fn advice_for(range: RangeListing) -> Advice? {
   claim if result is none {
-    every allowance: Int { not goes_at_once(listing, allowance) }
+    every allowance: Int { not goes_at_once(range, allowance) }
   }
 
   claim if result is some(advice) {
     every mebibytes: Int {
-      goes_at_once(listing, mebibytes * mebibyte) == (mebibytes >= advice.mebibytes)
+      goes_at_once(range, mebibytes * mebibyte) == (mebibytes >= advice.mebibytes)
     }
   }
 
-  planned = try totals.listing_plan(listing)
-  bytes = max(sweep_bytes(planned, counted_cores), list_bytes_needed(listing))
-  Advice { mebibytes: bytes.ceil_div(mebibyte) }
+  if totals.listing_plan(range.upper) is none { return none }
+  Advice { mebibytes: quick_list_bytes(range).ceil_div(mebibyte) }
 }
 
-pub fn admit_list(listing: Listing, allowance: Int) {
-  claim fails == (list_bytes_needed(listing) > allowance)
+pub fn admit_list(range: RangeListing, allowance: Int) -> Shares {
+  claim fails == (list_bytes_needed(range) > allowance)
   claim if fails Refusal { needed_mebibytes, .. } {
-    (needed_mebibytes - 1) * mebibyte < list_bytes_needed(listing) <= needed_mebibytes * mebibyte
+    (needed_mebibytes - 1) * mebibyte < list_bytes_needed(range) <= needed_mebibytes * mebibyte
   }
 
   // A refusal has advice just when its own amount would leave the list going a class at a time, and
   // a larger one wouldn't.
   claim if fails Refusal { needed_mebibytes, advice, .. } {
     advice
-      == if goes_at_once(listing, needed_mebibytes * mebibyte) { none } else { advice_for(listing) }
+      == if goes_at_once(range, needed_mebibytes * mebibyte) { none } else { advice_for(range) }
   }
 
-  refuse_above(allowance, list_bytes_needed(listing), advice_for(listing))
+  refuse_above(allowance, list_bytes_needed(range), advice_for(range))
+  lower = range.lower() else return Shares { upper: allowance, lower: 0 }
+  share_out(allowance, end_need(range.upper), end_need(lower))
 }
 
 // A table's check is a single request. The two are counted together, since the heap may keep what

@@ -62,8 +62,9 @@ test "the allowances that test/memory.py tries are the least that start a sweep"
   planned = totals.listing_plan(listing) else panic("these classes suit this limit")
   expect cores_for(planned, mebibytes * mebibyte) is not none
   expect cores_for(planned, (mebibytes - 1) * mebibyte) is none
-  admit_list(listing, (mebibytes - 1) * mebibyte)
-  expect advice_for(listing) == Advice { mebibytes }
+  range = RangeListing { first: 0, upper: listing }
+  _ = admit_list(range, (mebibytes - 1) * mebibyte)
+  expect advice_for(range) == Advice { mebibytes }
 }
 
 test "a class with at most one prime needs no tables" {

@@ -28,6 +28,17 @@ pub data Range { first: Limit, upper: Request } where first <= upper.limit
 // The request for the primes that the range leaves out, or none if it leaves out no prime.
 pub fn Range.lower(self) -> Request? { Request { ..@upper, limit: try limit_below(@first) } }
 
+// The same for every class of a modulus.
+pub data RangeListing { first: Limit, upper: Listing } where first <= upper.limit
+
+pub fn RangeListing.lower(self) -> Listing? { Listing { ..@upper, limit: try limit_below(@first) } }
+
+pub fn RangeListing.of_class(self, remainder: Int) -> Range {
+  Range { first: @first, upper: @upper.of_class(remainder) }
+}
+
+pub fn RangeListing.whole(self) -> Range { Range { first: @first, upper: @upper.whole() } }
+
 fn limit_below(first: Limit) -> Limit? {
   if first <= 2 { none } else { first - 1 }
 }
