@@ -1,4 +1,5 @@
-// prime-totals LIMIT [--power K] [--modulus M [--remainder R]] [--quotients] [--memory SIZE]
+// prime-totals LIMIT [--power K] [--modulus M [--remainder R]] [--from A | --quotients]
+//   [--memory SIZE]
 import big
 import cli
 import cores
@@ -20,6 +21,8 @@ const name = "prime-totals"
 
 // Counts the primes up to and including LIMIT, or adds up their powers.
 // Write a large number as 1000000, 1_000_000, 1e6 or 10^6.
+// With --from A, it only takes the primes from A to LIMIT, with both ends included. So to count
+// those of twelve digits, run: prime-totals 999_999_999_999 --from 1e11
 // With --quotients, each line has a value V of LIMIT / d, rounded down, and the total up to V, or
 // with --modulus alone, each class's total and then their sum. So to count the semiprimes up to
 // LIMIT, add up the count at LIMIT / p less that at p - 1, for each prime p up to its square root.
@@ -28,6 +31,7 @@ data Options {
   power: Power = 0,     // add up the primes' Kth powers, so 0 counts them
   modulus: Text?,       // without --remainder, list the total of every class
   remainder: Text?,     // only take the primes that leave R when divided by M
+  from: Text?,          // only take the primes from A up (0 to LIMIT, and not with --quotients)
   quotients: Bool,      // print a line for each distinct LIMIT / d, least first (M up to 1,000)
   memory: Text = "1G",  // the most memory to use, such as 512M or 8G
 }
@@ -37,6 +41,7 @@ Options is cli.Cli {
   power as "-p --power K",
   modulus as "-m --modulus M",
   remainder as "-r --remainder R",
+  from as "--from A",
   quotients as "--quotients",
   memory as "--memory SIZE"
 }
@@ -107,6 +112,10 @@ fn total_within(asked: Request, allowance: Int) -> big.Nat {
 }
 
 fn range_total(range: Range, allowance: Int) -> big.Nat {
+  // Once a range is admitted, neither of its ends is refused.
+  claim fails == (memory.range_bytes_needed(range) > allowance)
+  claim if fails { has_done_nothing() }
+
   shares = memory.admit_range(range, allowance)
   total = total_within(range.upper, shares.upper)
   lower = range.lower() else return total
@@ -323,6 +332,16 @@ fn classes_in(options: Options) -> (Modulus, Int?) {
   (modulus, number_between("--remainder", remainder_text, 0, modulus - 1))
 }
 
+// Returns the first number of the range.
+fn first_in(options: Options, limit: Limit) -> Limit {
+  text = options.from else return 0
+  if options.quotients {
+    fail Invalid { message: "--from can't be used with --quotients" }
+  }
+
+  number_between("--from", text, 0, limit)
+}
+
 fn run(options: Options) {
   // No table is made for a request that wasn't found to fit.
   claim before totals.prime_total(started, _) { memory.admit(request: started) returned _ }
@@ -335,11 +354,12 @@ fn run(options: Options) {
   claim before table_lines.work_out(started) { memory.admit_table(asked: started) returned _ }
 
   // It's the user's own allowance that decides, so nothing that fits it is refused. A table's
-  // check gets a part of it, and `print_table` claims that that's enough.
+  // check and a range's ends get a part of it, and their callers claim that that's enough.
   claim before memory.admit(_, allowance) {
-    allowance == allowance_in(options) or options.quotients
+    allowance == allowance_in(options) or options.quotients or options.from is not none
   }
 
+  claim before memory.admit_range(_, allowance) { allowance == allowance_in(options) }
   claim before memory.admit_table(_, allowance) { allowance == allowance_in(options) }
   claim before memory.admit_list(_, allowance) { allowance == allowance_in(options) }
 
@@ -348,11 +368,12 @@ fn run(options: Options) {
   claim never uses Stdout except [Console.print, Stdout.flush]
 
   limit: Limit = number_between("LIMIT", options.limit, 0, width.max_limit)
+  first = first_in(options, limit)
   allowance = settings.SizeBase.binary.parse_size(options.memory)
     else fail Invalid { message: "--memory has to be a size, such as 512M or 8G" }
 
   (modulus, remainder) = classes_in(options)
-  range = RangeListing { first: 0, upper: Listing { limit, power: options.power, modulus } }
+  range = RangeListing { first, upper: Listing { limit, power: options.power, modulus } }
   if options.quotients {
     print_table(Table { limit, power: options.power, modulus, remainder }, allowance)
   } else if remainder is some(only) {

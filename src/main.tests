@@ -424,3 +424,63 @@ test "a range's lines are written one by one, until there's room to sweep both i
   expect Stdout.writes == writes and Stdout.held == "all 45086079\n"
   expect Stdout.held_at_starts == List.filled(starts, "")
 }
+
+test "--from only takes the primes from there up, with both ends" with scenarios {
+  with_tool(() => {
+    expect_output("100 --from 11", "21\n")
+    expect_output("100 --from 12", "20\n")
+    expect_output("97 --from 97", "1\n")
+    expect_output("97 --from 97 -p 2", "9409\n")
+    expect_output("96 --from 90", "0\n")
+    expect_output("0 --from 0", "0\n")
+    expect_output("2 --from 2", "1\n")
+    expect_output("100 --from 3", "24\n")
+    expect_output("1e18 --from 1e18 -r 2 -m 4", "0\n")
+    for first in ["1000", "1_000", "1e3", "10^3"] { expect_output("1e4 --from {first}", "1061\n") }
+    expect_output(
+      "30 --from 5 -p 1 -m 10",
+      "0 0\n1 11\n2 0\n3 36\n4 0\n5 5\n6 0\n7 24\n8 0\n9 48\nall 124\n",
+    )
+    expect_output("100 --from 0 -m 4", "0 0\n1 11\n2 1\n3 13\nall 25\n")
+  })
+}
+
+test "a range from 0, 1 or 2 is answered, refused and advised as if there were none"
+    with scenarios {
+  first = each(0, 1, 2)
+  with_tool(() => {
+    for arguments in [
+      "100 -p 1",
+      "1e6 --memory 16M",
+      "1e12 -m 1009 --memory 1M",
+      "1e8 -m 61 --memory 20M",
+    ] {
+      expect run_command("{arguments} --from {first}") == run_command(arguments)
+    }
+  })
+}
+
+test "--from has to be from 0 to the limit, and can't go with --quotients" with scenarios {
+  with_tool(() => {
+    for first in ["101", "-1", "1e3", "1e19", "1.5", "ten"] {
+      expect_invalid("100 --from {first}", "--from has to be a whole number from 0 to 100 ")
+    }
+
+    expect_invalid("0 --from 1", "--from has to be a whole number from 0 to 0 ")
+    for first in ["0", "10", "101", "ten"] {
+      expect_invalid("100 --from {first} --quotients", "--from can't be used with --quotients")
+    }
+  })
+}
+
+test "a range is refused and advised with room for both its ends" with scenarios {
+  with_tool(() => {
+    expect_refusal("1e12 -r 1 -m 1009 --from 9e11", 53, 54, "")
+    expect_refusal("1e12 -m 1009 --from 9e11", 53, 54, advice_line(396))
+
+    at_once = run_command("1e8 -m 61 --from 9e7 --memory 25M")
+    expect at_once.stderr == "" and at_once.stdout.ends_with("\nall 544501\n")
+    expect run_command("1e8 -m 61 --from 9e7 --memory 24M")
+      == CommandResult { ..at_once, stderr: advice_line(25) }
+  })
+}

@@ -68,6 +68,11 @@ expect_total 4668145553656107615286585770470825156959078388043147420530896055928
 expect_total 31057035270668174983216860954577658631701193877947078644429118341655709372889107120662097217863237916782 1e12 -p 8 -r 2 -m 131
 expect_total 371696196914174972433078259824238266973680534491608249563585119234675864174557570674766544180348443362859164737034040818817327795452555858278177705 4e12 -p 11 -r 2 -m 131
 
+# Ranges. The first is OEIS A006879, the primes of twelve digits.
+expect_total 33489857205 999_999_999_999 --from 1e11
+expect_total 37000000109881000150224895077536706979 1000000001999 --from 1_000_000_000_039 -p 3 -m 4 -r 3
+expect_total 1 9007199254740997 --from 9007199254740997
+
 # Classes with so few members that a separate program tested each one for being prime.
 expect_total 10294 1e13 -r 1 -m 2^26
 expect_total 1817771012725145 1e13 -p 1 -r 2 -m 1000000007
