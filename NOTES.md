@@ -36,6 +36,9 @@ None.
 - A range's need has room for the tables of both its ends, LIMIT and A - 1, since the heap may keep
   what one has freed. If only one end can be swept within the allowance, LIMIT comes first. An A of
   0, 1 or 2 needs nothing more, and is refused and advised just as if there were no `--from`.
+- A range's list can go all at once just when LIMIT's can, and its advice covers both ends. If A - 1
+  is below 2^28 and has too many classes for a sweep of its own, the primes below A are still totalled
+  a class at a time, since that takes a moment and far less memory.
 - `--from` with `--quotients` is reported before any mistake in A.
 - A list's finished line reaches a file or a pipe within about a second, however long the next class
   takes. Quick lines are written in batches, so that millions of them stay quick.

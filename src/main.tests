@@ -478,6 +478,11 @@ test "a range is refused and advised with room for both its ends" with scenarios
     expect_refusal("1e12 -r 1 -m 1009 --from 9e11", 53, 54, "")
     expect_refusal("1e12 -m 1009 --from 9e11", 53, 54, advice_line(396))
 
+    // By itself, a list up to 10^11 has too many classes to go all at once, and so has one up
+    // to 999.
+    expect_refusal("1e12 -m 1009 --from 1e11", 1, 42, advice_line(379))
+    expect_refusal("1e12 -m 1009 --from 1000", 1, 36, advice_line(207))
+
     at_once = run_command("1e8 -m 61 --from 9e7 --memory 25M")
     expect at_once.stderr == "" and at_once.stdout.ends_with("\nall 544501\n")
     expect run_command("1e8 -m 61 --from 9e7 --memory 24M")

@@ -11,7 +11,12 @@ pub const unrestricted = Class { remainder: 0, modulus: 1 }
 pub data Request { limit: Limit, power: Power, class: Class }
 
 // The totals of every class of a modulus.
-pub data Listing { limit: Limit, power: Power, modulus: Modulus }
+pub data Listing {
+  limit: Limit,
+  power: Power,
+  modulus: Modulus,
+  outer_limit: Limit = 0,  // it may sweep as many classes at once as a list up to this may
+}
 
 pub fn Listing.of_class(self, remainder: Int) -> Request {
   Request { limit: @limit, power: @power, class: Class { remainder, modulus: @modulus } }
@@ -31,7 +36,15 @@ pub fn Range.lower(self) -> Request? { Request { ..@upper, limit: try limit_belo
 // The same for every class of a modulus.
 pub data RangeListing { first: Limit, upper: Listing } where first <= upper.limit
 
-pub fn RangeListing.lower(self) -> Listing? { Listing { ..@upper, limit: try limit_below(@first) } }
+// Below this limit, a class's total takes too little time to be worth a sweep with large tables.
+const least_slow_limit = 1 << 28
+
+// A slow lower end can be swept whenever the upper one can, or no allowance would make the list
+// quick.
+pub fn RangeListing.lower(self) -> Listing? {
+  limit = try limit_below(@first)
+  Listing { ..@upper, limit, outer_limit: if limit >= least_slow_limit { @upper.limit } else { 0 } }
+}
 
 pub fn RangeListing.of_class(self, remainder: Int) -> Range {
   Range { first: @first, upper: @upper.of_class(remainder) }

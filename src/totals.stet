@@ -29,7 +29,8 @@ pub fn plan_for(request: Request) -> Plan? {
 
 // Returns none if there are too many classes to work them all out at once.
 pub fn listing_plan(listing: Listing) -> Plan? {
-  plan.make(listing.limit, listing.power, listing.of_class(0).class.even_modulus(), none)
+  modulus = listing.of_class(0).class.even_modulus()
+  plan.make(listing.limit, listing.power, modulus, none, listing.outer_limit)
 }
 
 // The total of each class, by its remainder.

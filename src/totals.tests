@@ -1,4 +1,4 @@
-import ./request { unrestricted }
+import ./request { RangeListing, unrestricted }
 import ./sweep/wheel { WheelSize }
 import ./width { Power, max_limit, max_power }
 
@@ -238,4 +238,39 @@ test "a list of every class at once matches the sieve, where both signs have sta
   for remainder, found in class_totals(listing) {
     expect found == total(listing.limit, power, remainder, modulus)
   }
+}
+
+type SlowLimit = Int where 1 << 28 <= it <= max_limit
+type SweptModulus = Int where 1 <= it <= 10_000
+
+test "a range's slow lower end can be swept whenever its upper end can" (
+  ends: [SlowLimit; 2],
+  power: Power,
+  modulus: SweptModulus,
+) {
+  upper = Listing { limit: max(ends[0], ends[1]), power, modulus }
+  if listing_plan(upper) is none or ends[0] == ends[1] { return }
+  for below in [1 << 28, min(ends[0], ends[1])] {
+    lower = RangeListing { first: below + 1, upper }.lower() else panic("it leaves primes out")
+    expect listing_plan(lower) is not none
+  }
+}
+
+test "a lower end that's only swept as part of a range matches the sieve" {
+  set_time_limit(120s)
+  (power, modulus) = each((0, 401), (1, 2310), (16, 43))
+  range = RangeListing { first: (1 << 28) + 1, upper: Listing { limit: max_limit, power, modulus } }
+  lower = range.lower() else panic("it leaves primes out")
+  expect listing_plan(Listing { ..lower, outer_limit: 0 }) is none
+
+  var sum = big.Nat.zero()
+  for remainder, found in class_totals(lower) {
+    if remainder % 7 == 1 {
+      expect found == prime_total(lower.of_class(remainder), may_sweep: false)
+    }
+
+    sum = sum.add(found)
+  }
+
+  expect sum == prime_total(lower.whole())
 }

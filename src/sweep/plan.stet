@@ -50,8 +50,15 @@ pub spec fn Plan.is_sound(self) -> Bool {
     and @segment_turns * @wheel.turn_places <= most_segment_places
 }
 
-// Returns none if the request has too many classes for its limit.
-pub fn make(limit: Limit, power: Power, modulus: u64, wanted: u64?) -> Plan? {
+// Returns none if the request has too many classes for its limit, or for `outer_limit` if that's
+// higher.
+pub fn make(
+  limit: Limit,
+  power: Power,
+  modulus: u64,
+  wanted: u64?,
+  outer_limit: Limit = 0,
+) -> Plan? {
   require modulus >= 2, modulus % 2 == 0
   claim if result is some(plan) {
     plan.is_sound() and plan.limit == limit and plan.power == power and plan.modulus == modulus
@@ -63,7 +70,7 @@ pub fn make(limit: Limit, power: Power, modulus: u64, wanted: u64?) -> Plan? {
 
   root = limit.isqrt()
   chosen = width.choose(limit, power, most_repeats * Int(wheel_sums.scale(power)))
-  size = try choose_wheel(limit, power, Int(modulus), columns, chosen)
+  size = try choose_wheel(limit, outer_limit, power, Int(modulus), columns, chosen)
   turn_bytes = 8 * limbs(root, power, size) * plane.stride_for(columns) * size.turn_places
   Plan {
     limit,
@@ -82,6 +89,7 @@ pub fn make(limit: Limit, power: Power, modulus: u64, wanted: u64?) -> Plan? {
 // A larger wheel leaves less to sieve, but its closed forms take more memory and time to set up.
 fn choose_wheel(
   limit: Limit,
+  outer_limit: Limit,
   power: Power,
   modulus: Size,
   columns: Size,
@@ -89,7 +97,8 @@ fn choose_wheel(
 ) -> WheelSize? {
   root = limit.isqrt()
   WheelSize.all.first_where(size => {
-    budget = 64 * 1024 + (if size is :primes_to_2 { 16 * root } else { root })
+    budget =
+      64 * 1024 + (if size is :primes_to_2 { 16 * max(limit, outer_limit).isqrt() } else { root })
     wheel_sums.period(size, modulus) * (power + 2) <= limit
       and wheel_sums.bytes_needed(size, modulus, columns, power, chosen) <= budget
       and wheel_sums.row_count(size, modulus, columns) <= u16.max_value()
