@@ -15,6 +15,9 @@ expect_total 279238341033925 1e16 --memory 2G
 # OEIS A046731.
 expect_total 12212914292949226570880576733896687 1e18 --power 1
 
+# The largest prime up to the largest limit is 10^18 - 11.
+expect_total 999999999999999989 1e18 --from 999_999_999_999_999_989 --power 1
+
 # The sweep, at a limit that's too large for a float. It was checked against the sieve.
 expect_total 4270829946344465942416627031296171435899747106 12345678901234567 -p 2 -r 7 -m 10
 

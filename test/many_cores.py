@@ -27,6 +27,9 @@ REQUESTS = [
     ("1e10 --quotients -p 1", 0),  # tables, checked by a sweep and by the sieve
     ("1e10 --quotients -m 10", 20),
     ("1e9 --quotients -r 1 -m 131", 20),
+    ("1e12 --from 1000 -r 1 -m 20011", 2),  # ranges, whose ends have room for different numbers
+    ("1e12 --from 9e11 -r 1 -m 20011", 20),
+    ("1e13 --from 1e9 -m 101", 20),
 ]
 
 

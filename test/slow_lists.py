@@ -26,9 +26,9 @@ def wait_for_lines(path, count, seconds):
     raise AssertionError(f"{path} didn't have {count} lines after {seconds} s")
 
 
-def a_stopped_list_leaves_its_lines():
+def a_stopped_list_leaves_its_lines(command):
     with open("list.txt", "w") as output:
-        process = subprocess.Popen(SLOW_LIST, stdout=output)
+        process = subprocess.Popen(command, stdout=output)
     try:
         wait_for_lines("list.txt", 1, FIRST_LINE_SECONDS)
         wait_for_lines("list.txt", 3, FEW_CLASSES_SECONDS)
@@ -63,6 +63,7 @@ def a_list_ends_once_a_write_fails():
         assert ran.stderr == b"The program couldn't write its standard output.\n", ran
 
 
-a_stopped_list_leaves_its_lines()
+a_stopped_list_leaves_its_lines(SLOW_LIST)
+a_stopped_list_leaves_its_lines([*SLOW_LIST, "--from", "9e12"])
 a_list_ends_once_its_reader_has_gone()
 a_list_ends_once_a_write_fails()
