@@ -33,9 +33,10 @@ None.
 - A list is advised of the least whole number of mebibytes that has it worked out all at once: after
   its refusal, if that's above the refusal's amount, or before its first class, if it's admitted and
   only lacks the memory. Advice is one line on standard error, and changes nothing else.
-- A range's need has room for the tables of both its ends, LIMIT and A - 1, since the heap may keep
-  what one has freed. If only one end can be swept within the allowance, LIMIT comes first. An A of
-  0, 1 or 2 needs nothing more, and is refused and advised just as if there were no `--from`.
+- A range needs what the larger of its ends does, LIMIT or A - 1, plus the other's tables up to
+  128 MiB, since the heap may keep what that has freed. If only one end can be swept within the
+  allowance, LIMIT comes first. An A of 0, 1 or 2 needs nothing more, and is refused and advised just
+  as if there were no `--from`.
 - A range's list can go all at once just when LIMIT's can, and its advice covers both ends. If A - 1
   is below 2^28 and has too many classes for a sweep of its own, the primes below A are still totalled
   a class at a time, since that takes a moment and far less memory.

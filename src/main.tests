@@ -476,11 +476,11 @@ test "--from has to be from 0 to the limit, and can't go with --quotients" with 
 test "a range is refused and advised with room for both its ends" with scenarios {
   with_tool(() => {
     expect_refusal("1e12 -r 1 -m 1009 --from 9e11", 53, 54, "")
-    expect_refusal("1e12 -m 1009 --from 9e11", 53, 54, advice_line(396))
+    expect_refusal("1e12 -m 1009 --from 9e11", 53, 54, advice_line(335))
 
     // By itself, a list up to 10^11 has too many classes to go all at once, and so has one up
     // to 999.
-    expect_refusal("1e12 -m 1009 --from 1e11", 1, 42, advice_line(379))
+    expect_refusal("1e12 -m 1009 --from 1e11", 1, 42, advice_line(335))
     expect_refusal("1e12 -m 1009 --from 1000", 1, 36, advice_line(207))
 
     at_once = run_command("1e8 -m 61 --from 9e7 --memory 25M")

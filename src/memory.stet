@@ -46,9 +46,12 @@ spec fn is_within_root(bytes: Int, limit: Limit) -> Bool {
   bytes <= 16 * mebibyte + 240 * (limit.isqrt() + 1)
 }
 
-// A range that leaves primes out has a second end, which is below its first number.
-spec fn is_within_roots(bytes: Int, limit: Limit, first: Limit) -> Bool {
-  is_within_root(if first <= 2 { bytes } else { bytes - 240 * ((first - 1).isqrt() + 1) }, limit)
+// The same for a range. One that leaves primes out also has room for what its other end has freed.
+spec fn is_range_within_root(bytes: Int, limit: Limit, first: Limit) -> Bool {
+  is_within_root(
+    if first <= 2 { bytes } else { bytes - min(240 * (limit.isqrt() + 1), 128 * mebibyte) },
+    limit,
+  )
 }
 
 pub fn bytes_needed(request: Request) -> Int {
@@ -116,10 +119,14 @@ fn Need.new(least: Int, planned: Plan?) -> Need {
 // The allowances that a range's two ends are worked out in.
 pub data Shares { upper: Int, lower: Int }
 
-// Both ends' tables are counted, since the heap may keep what one has freed while the other is
-// worked out. They have the overhead in common.
+// For the tables of one end that the heap still keeps while the other is worked out. It gives the
+// largest back at once, and has been measured to keep up to about a third of this.
+const most_kept_bytes = 128 * mebibyte
+
+// What two ends need, one after the other.
 pub fn together(upper_bytes: Int, lower_bytes: Int) -> Int {
-  upper_bytes + lower_bytes - overhead_bytes
+  smaller_tables = min(upper_bytes, lower_bytes) - overhead_bytes
+  max(upper_bytes, lower_bytes) + min(smaller_tables, most_kept_bytes)
 }
 
 // Makes room to sweep the upper end if it can, which is the slower, and then the lower. Each gets
@@ -144,6 +151,8 @@ fn share_out(allowance: Int, upper: Need, lower: Need) -> Shares {
 fn request_need(request: Request) -> Need { Need(bytes_needed(request), totals.plan_for(request)) }
 
 pub fn range_bytes_needed(range: Range) -> Int {
+  claim is_range_within_root(result, range.upper.limit, range.first)
+
   upper_bytes = bytes_needed(range.upper)
   together(upper_bytes, bytes_needed(range.lower() else return upper_bytes))
 }
@@ -168,7 +177,7 @@ fn end_need(listing: Listing) -> Need {
 }
 
 pub fn list_bytes_needed(range: RangeListing) -> Int {
-  claim is_within_roots(result, range.upper.limit, range.first)
+  claim is_range_within_root(result, range.upper.limit, range.first)
 
   upper_bytes = end_bytes_needed(range.upper)
   together(upper_bytes, end_bytes_needed(range.lower() else return upper_bytes))
@@ -180,24 +189,18 @@ pub fn quick_list_bytes(range: RangeListing) -> Int {
   together(upper_bytes, end_need(range.lower() else return upper_bytes).quick)
 }
 
-// What a list's lower end takes from the allowance, with its sweep if it can have one.
-spec fn bytes_for_lower_end(range: RangeListing) -> Int {
-  lower = range.lower() else return 0
-  swept = if totals.listing_plan(lower) is some(planned) {
-    sweep_bytes(planned, counted_cores)
-  } else {
-    0
-  }
-
-  max(end_bytes_needed(lower), swept) - overhead_bytes
+spec fn bytes_with_sweep(listing: Listing) -> Int {
+  planned = totals.listing_plan(listing) else return end_bytes_needed(listing)
+  max(end_bytes_needed(listing), sweep_bytes(planned, counted_cores))
 }
 
 // Whether a list is admitted, and has room for the sweeps that work out every class at once.
 pub spec fn goes_at_once(range: RangeListing, allowance: Int) -> Bool {
-  left = allowance - bytes_for_lower_end(range)
-  end_bytes_needed(range.upper) <= left
-    and totals.listing_plan(range.upper) is some(planned)
-    and sweep_bytes(planned, counted_cores) <= left
+  totals.listing_plan(range.upper) is not none
+    and bytes_with_sweep(range.upper) <= allowance
+    and if range.lower() is some(lower) {
+      together(bytes_with_sweep(range.upper), bytes_with_sweep(lower)) <= allowance
+    }
 }
 
 // Returns none if no allowance would let the list work out every class at once.

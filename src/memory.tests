@@ -128,3 +128,9 @@ test "a range's upper end is the first to get room for a sweep" {
   expect admit_range(mid_range, together(upper.quick, lower.quick) + 2 * mebibyte)
     == Shares { upper: upper.quick + mebibyte, lower: lower.quick + mebibyte }
 }
+
+test "a large range needs only a little more than its limit, so it's as quick as the two runs" {
+  upper = Listing { limit: 20_000_000_000_000, power: 0, modulus: 2003 }
+  expect advice_for(RangeListing { first: 0, upper }) == Advice { mebibytes: 743 }
+  expect advice_for(RangeListing { first: upper.limit, upper }) == Advice { mebibytes: 743 + 128 }
+}

@@ -22,6 +22,7 @@ ADVISED = ["1e12 --from 9e11 -m 2310", "1e12 --from 3e8 -m 1009", "1e12 --from 1
 LONG_LISTS = [
     "13173102476218 --from 4315168302382 -m 20011",
     "3691619866788 --from 1052511638355 -p 3 -m 1000003",
+    "39629731902532 --from 11896263999605 -p 2 -m 999999999989",  # Not all of A's tables count.
 ]
 
 
