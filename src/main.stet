@@ -116,6 +116,20 @@ fn range_total(range: Range, allowance: Int) -> big.Nat {
   claim fails == (memory.range_bytes_needed(range) > allowance)
   claim if fails { has_done_nothing() }
 
+  // It's the total at the upper end, less that at any lower end.
+  claim if succeeds {
+    any total_within(upper, _) returned total {
+      upper == range.upper
+        and if range.lower() is none {
+          result == total
+        } else {
+          any total_within(lower, _) returned left_out {
+            lower == range.lower() and result.value() == total.value() - left_out.value()
+          }
+        }
+    }
+  }
+
   shares = memory.admit_range(range, allowance)
   total = total_within(range.upper, shares.upper)
   lower = range.lower() else return total
@@ -123,6 +137,8 @@ fn range_total(range: Range, allowance: Int) -> big.Nat {
 }
 
 fn difference(upper: big.Nat, lower: big.Nat) -> big.Nat {
+  claim result.value() == upper.value() - lower.value()
+
   upper.checked_sub(lower) else panic("a total is less than the one up to a lower limit")
 }
 
@@ -162,19 +178,36 @@ fn print_sum(sum: big.Nat) { Console.print("all {sum}") }
 // One end of a list's range, with its share of the allowance.
 type End { listing: Listing, allowance: Int, at_once: List<big.Nat>? }
 
+// Whether each class's total is known, or can be worked out in the share.
+spec fn End.has_room(self) -> Bool {
+  opaque
+
+  @at_once is not none
+    or every remainder in 0..@listing.modulus { memory.class_fits(@listing, remainder, @allowance) }
+}
+
 // Works out every class at once, if there's room to.
 fn End.new(listing: Listing, allowance: Int) -> End {
+  claim result.listing == listing and result.allowance == allowance
+  claim (result.at_once is not none) == memory.sweep_fits(totals.listing_plan(listing), allowance)
+  claim if memory.end_fits(listing, allowance) { result.has_room() }
+  claim before totals.class_totals(started) { started == listing }
+  claim (totals.class_totals(listing: listing) called) == (result.at_once is not none)
+
   fits = make_room(totals.listing_plan(listing), allowance)
   End { listing, allowance, at_once: if fits { some(totals.class_totals(listing)) } else { none } }
 }
 
 fn End.class_total(self, remainder: Int) -> big.Nat {
-  if @at_once is some(all) { return all[remainder] }
+  require 0 <= remainder < @listing.modulus
+  claim if @has_room() { succeeds }
 
-  // The list was admitted on the sieve's need, which is the same for each class that has one.
-  prove memory.sieve_bytes(@listing.of_class(remainder), memory.counted_cores) <= @allowance
-  prove memory.bytes_needed(@listing.of_class(remainder)) <= @allowance
+  if @at_once is some(all) { return all[remainder] }
   total_within(@listing.of_class(remainder), @allowance)
+}
+
+spec fn is_admitted_end(listing: Listing) -> Bool {
+  any memory.admit_list(range, _) returned _ { listing == range.upper or listing == range.lower() }
 }
 
 // Whether every class was worked out at once at the upper end, and at the lower if it can be.
@@ -194,12 +227,29 @@ fn print_every_class(range: RangeListing, allowance: Int) {
 
   // So the allowance that the advice names does what it says, and a mebibyte less doesn't.
   claim went_at_once(range) == memory.goes_at_once(range, allowance)
+  claim before totals.class_totals(started) { is_admitted_end(started) }
   claim before totals.class_totals(started) { started == range.upper or started == range.lower() }
 
   // A list that only lacks the memory for that is told so once, before any of its work.
   claim before advise(advice) { advice == memory.advice_for(range) and has_done_nothing() }
   claim advise.calls.size <= 1
   claim (advise called) == (succeeds and only_lacks_memory(range, allowance))
+
+  // A line has its class's total at the upper end, less that at any lower end.
+  claim before print_class(remainder, printed) {
+    any End.class_total(high, at) returned total {
+      high.listing == range.upper
+        and at == remainder
+        and if range.lower() is none {
+          printed == total
+        } else {
+          last End.class_total(low, low_at) returned left_out
+            and low.listing == range.lower()
+            and low_at == remainder
+            and printed.value() == total.value() - left_out.value()
+        }
+    }
+  }
 
   // The `all` line comes after a line for each class. It's their sum, and it's also the
   // unrestricted total that was worked out last.
@@ -223,6 +273,8 @@ fn print_every_class(range: RangeListing, allowance: Int) {
   if lacks_memory and memory.advice_for(range) is some(advice) { advise(advice) }
   upper = End(range.upper, shares.upper)
   lower = if range.lower() is some(listing) { some(End(listing, shares.lower)) } else { none }
+  prove upper.has_room()
+  prove if lower is some(end) { end.has_room() }
 
   // Lines that were worked out at once have nothing to wait for until after the last.
   is_known = upper.at_once is not none and (lower is none or lower?.at_once is not none)
@@ -232,6 +284,7 @@ fn print_every_class(range: RangeListing, allowance: Int) {
   var sum = big.Nat.zero()
   for remainder in 0..modulus {
     invariant print_class.calls.size == remainder
+    invariant hand_over never returned false
     invariant sum.value() == print_class.calls.sum(call => call.result?.value() else 0)
 
     var total = upper.class_total(remainder)
@@ -345,12 +398,7 @@ fn first_in(options: Options, limit: Limit) -> Limit {
 fn run(options: Options) {
   // No table is made for a request that wasn't found to fit.
   claim before totals.prime_total(started, _) { memory.admit(request: started) returned _ }
-  claim before totals.class_totals(started) {
-    any memory.admit_list(range, _) returned _ {
-      started == range.upper or started == range.lower()
-    }
-  }
-
+  claim before totals.class_totals(started) { is_admitted_end(started) }
   claim before table_lines.work_out(started) { memory.admit_table(asked: started) returned _ }
 
   // It's the user's own allowance that decides, so nothing that fits it is refused. A table's

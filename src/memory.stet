@@ -56,6 +56,7 @@ spec fn is_range_within_root(bytes: Int, limit: Limit, first: Limit) -> Bool {
 
 pub fn bytes_needed(request: Request) -> Int {
   claim is_within_root(result, request.limit)
+  claim result <= sieve_bytes(request, counted_cores)
 
   least_bytes(totals.plan_for(request), sieve_bytes(request, counted_cores))
 }
@@ -158,33 +159,73 @@ pub fn range_bytes_needed(range: Range) -> Int {
 }
 
 pub fn admit_range(range: Range, allowance: Int) -> Shares {
+  claim fails == (range_bytes_needed(range) > allowance)
+  claim if fails Refusal { needed_mebibytes, advice, .. } {
+    (needed_mebibytes - 1) * mebibyte < range_bytes_needed(range) <= needed_mebibytes * mebibyte
+      and advice is none
+  }
+
+  claim if succeeds { bytes_needed(range.upper) <= result.upper <= allowance }
+  claim if succeeds and range.lower() is none { result.upper == allowance }
+  claim if succeeds and range.lower() is some(lower) {
+    bytes_needed(lower) <= result.lower <= allowance
+      and together(result.upper, result.lower) <= allowance
+  }
+
   refuse_above(allowance, range_bytes_needed(range), none)
   lower = range.lower() else return Shares { upper: allowance, lower: 0 }
   share_out(allowance, request_need(range.upper), request_need(lower))
+}
+
+pub spec fn class_fits(listing: Listing, remainder: Int, allowance: Int) -> Bool {
+  if sieve_bytes(listing.of_class(remainder), counted_cores) returns bytes { bytes <= allowance }
+}
+
+pub spec fn end_fits(listing: Listing, allowance: Int) -> Bool {
+  opaque
+
+  sweep_fits(totals.listing_plan(listing), allowance)
+    or every remainder in 0..listing.modulus { class_fits(listing, remainder, allowance) }
 }
 
 // What one end of a list needs. A class at a time, none needs more than the one that 1 is in. A
 // list also works out the unrestricted total, once it's done with the classes' tables.
 pub fn end_bytes_needed(listing: Listing) -> Int {
   claim is_within_root(result, listing.limit)
+  claim result >= bytes_needed(listing.whole())
+  claim every allowance: Int {
+    if allowance >= result { end_fits(listing, allowance) }
+  }
 
   of_one = sieve_bytes(listing.of_class(1 % listing.modulus), counted_cores)
   max(least_bytes(totals.listing_plan(listing), of_one), bytes_needed(listing.whole()))
 }
 
 fn end_need(listing: Listing) -> Need {
+  claim result.least == end_bytes_needed(listing) and result.quick == bytes_with_sweep(listing)
+  claim overhead_bytes <= result.least <= result.quick
+
   Need(end_bytes_needed(listing), totals.listing_plan(listing))
 }
 
 pub fn list_bytes_needed(range: RangeListing) -> Int {
   claim is_range_within_root(result, range.upper.limit, range.first)
+  claim result >= range_bytes_needed(range.whole())
 
   upper_bytes = end_bytes_needed(range.upper)
-  together(upper_bytes, end_bytes_needed(range.lower() else return upper_bytes))
+  lower = range.lower() else return upper_bytes
+  prove lower.limit.isqrt() <= range.upper.limit.isqrt()
+  prove range.whole().lower() == lower.whole()
+  together(upper_bytes, end_bytes_needed(lower))
 }
 
 // What a list needs for a sweep at each end that can have one.
 pub fn quick_list_bytes(range: RangeListing) -> Int {
+  claim every allowance: Int {
+    goes_at_once(range, allowance)
+      == (totals.listing_plan(range.upper) is not none and result <= allowance)
+  }
+
   upper_bytes = end_need(range.upper).quick
   together(upper_bytes, end_need(range.lower() else return upper_bytes).quick)
 }
@@ -230,6 +271,26 @@ pub fn admit_list(range: RangeListing, allowance: Int) -> Shares {
   claim if fails Refusal { needed_mebibytes, advice, .. } {
     advice
       == if goes_at_once(range, needed_mebibytes * mebibyte) { none } else { advice_for(range) }
+  }
+
+  claim if succeeds {
+    end_fits(range.upper, result.upper) and result.upper <= allowance
+  }
+
+  claim if succeeds and range.lower() is none { result.upper == allowance }
+  claim if succeeds and range.lower() is some(lower) {
+    end_fits(lower, result.lower)
+      and result.lower <= allowance
+      and together(result.upper, result.lower) <= allowance
+  }
+
+  // The shares have room for both sweeps just when the allowance has.
+  claim if succeeds {
+    goes_at_once(range, allowance)
+      == (sweep_fits(totals.listing_plan(range.upper), result.upper)
+        and if range.lower() is some(lower) and totals.listing_plan(lower) is not none {
+          sweep_fits(totals.listing_plan(lower), result.lower)
+        })
   }
 
   refuse_above(allowance, list_bytes_needed(range), advice_for(range))
