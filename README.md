@@ -11,6 +11,8 @@ Build it with `stet release -o out/prime-totals`, and then, in out/:
     18435588552550705911377
     $ ./prime-totals 10^12 --remainder 1 --modulus 4    # one remainder class
     18803924340
+    $ ./prime-totals 999_999_999_999 --from 1e11        # a range: the primes of twelve digits
+    33489857205
     $ ./prime-totals 100 --modulus 4                    # every class, and their sum
     0 0
     1 11
@@ -29,6 +31,7 @@ Build it with `stet release -o out/prime-totals`, and then, in out/:
 | `-p`, `--power K` | Add up the primes' Kth powers, for K from 0 to 16. The default, 0, counts them |
 | `-m`, `--modulus M` | From 1 to 10^18. By itself it lists every class |
 | `-r`, `--remainder R` | Only take the primes that leave R when divided by M. R is below M |
+| `--from A` | Only take the primes from A to LIMIT, with both ends included. A is from 0 to LIMIT, and is written like it. It can't go with `--quotients` |
 | `--quotients` | Print a table of the totals at every quotient of the limit, as below. M is then at most 1,000 |
 | `--memory SIZE` | The allowance, such as `512M` or `8G`, in powers of 1,024. The default is `1G` |
 
@@ -39,6 +42,11 @@ and checked, once its `all` line is printed.
 A list that goes a class at a time only for want of memory prints that last advice on standard error
 before it starts, and then carries on. Each line reaches a file or a pipe within about a second of
 being known, and a list ends early if a write fails or its reader has gone.
+
+With `--from`, each line of a list has its class's total within the range, and `all` has the range's.
+A range is the total up to LIMIT less the one up to A - 1, so it takes about as long as those two
+runs, however narrow it is. It needs up to 128 MiB more than the larger of them, for what the other
+has freed. So a list may need a larger allowance to go all at once, which its advice names.
 
 It uses every core that the allowance has room for, unless `STET_CORES` gives a lower number. The need
 covers four, and each further one takes a mebibyte besides its own tables. On four cores of an EPYC:
@@ -135,7 +143,7 @@ Each of these is about the runs that don't stop on a check. None says that the t
 - These proofs stop at the sizes. That the program only forms such sums is tested, as below.
 
 **Memory**
-- A request, a list or a table is refused just when its calculated need is above the allowance on the
+- A request, a range, a list or a table is refused just when its calculated need is above the allowance on the
   command line, and the refusal holds that need rounded up to a mebibyte. Making the request from the
   other arguments, and the message from the refusal, is only tested.
 - A refused request starts no total and prints nothing on standard output. A list or a table is never
@@ -145,14 +153,26 @@ Each of these is about the runs that don't stop on a check. None says that the t
 - The same goes for a table's full sieve. Its check is only allowed what the full sieve leaves, and
   that's always enough.
 - The calculated need is at most 16 MiB plus 240 bytes for each number up to the limit's square root,
-  counting 0. A table's is at most 32 MiB plus 410 + 272 × M bytes for each, which is far more than
-  most need.
+  counting 0. A range's is at most 240 more for each, and at most 128 MiB more. A table's is at most
+  32 MiB plus 410 + 272 × M bytes for each, which is far more than most need.
+
+**Ranges**
+- If the totals up to LIMIT and up to A - 1 are right, their difference counts each prime of the range
+  and the class once, at either end too, and nothing else. Two ranges that meet then add up to the
+  one that spans them. For an A of 0, 1 or 2, there's nothing to take away.
+- A range's total is that difference of what its two ends came to, and so is each line of its list.
+  Reading A, and picking a class's total at each end of a list, are only tested.
+- Each end gets a share of the allowance that's enough for it, so neither is refused once the range
+  is admitted. The shares fit the allowance, with up to 128 MiB of the smaller counted beside the
+  larger. That the heap keeps no more than that is only measured.
 
 **Lists**
 - The advice's amount is the least whole number of mebibytes with which a list is admitted and works
   out every class at once, and its calculated need then fits. A refused list's refusal holds that
   advice just when it's above the refusal's amount, and a single total's never does. Wording the
   advice, and printing it after a refusal, is only tested.
+- For a range, "at once" means at LIMIT, and at A - 1 if that can have a sweep. It's only tested that
+  from 2^28 up it can whenever LIMIT can. Below that, it may go a class at a time, which is quick.
 - An admitted list is advised once, before any of its work, if it goes a class at a time and some
   allowance would change that. Otherwise it isn't advised.
 - The `all` line is only printed after a line for each remainder, in order, and only if their totals'
@@ -177,6 +197,9 @@ Each of these is about the runs that don't stop on a check. None says that the t
 - **A table's totals** are tested against a list of primes and against single requests: on every line
   at small limits, and on some of the lines up to 10^12, in test/tables.py. That also counts the
   semiprimes, and tries a reader that goes and writes that fail. A run only checks its last number.
+- **A range's totals** are tested against its own primes: every range up to 50 in a few classes,
+  generated ones up to 20,000, and narrow ones at 10^12, in test/ranges.py. That also adds up ranges
+  that meet, and measures their memory.
 - **No sum outgrows its bound.** Wherever a total, a plane, a tally or a 16-bit count could overflow,
   that's checked, and would stop the program with no answer rather than wrap. The tests try the
   places with the least room:
