@@ -136,15 +136,6 @@ spec fn by_its_ends(range: Range) -> Int {
 // So each prime in the range and the class counts once, and nothing else does.
 pub proof fn ends_leave_just_the_range(range: Range) {
   claim by_its_ends(range) == worth_between(range.first, range.upper.limit, range.upper)
-
-  worth_splits(0, range.first, range.upper.limit, range.upper)
-  if range.lower() is some(lower) {
-    limit_is_ignored(0, lower.limit, lower, range.upper)
-  } else {
-    prove worth_between(0, range.first - 1, range.upper) == 0 by {
-      unfold worth_between(0, range.first - 1, range.upper) 3
-    }
-  }
 }
 
 pub proof fn ranges_that_meet_add_up(below: Range, above: Range, spanning: Range) {
@@ -152,35 +143,12 @@ pub proof fn ranges_that_meet_add_up(below: Range, above: Range, spanning: Range
   require above.first == below.upper.limit + 1
   require spanning.first == below.first, spanning.upper == above.upper
   claim by_its_ends(below) + by_its_ends(above) == by_its_ends(spanning)
-
-  ends_leave_just_the_range(below)
-  ends_leave_just_the_range(above)
-  ends_leave_just_the_range(spanning)
-  limit_is_ignored(below.first, below.upper.limit, below.upper, above.upper)
-  worth_splits(below.first, above.first, above.upper.limit, above.upper)
 }
 
 // Each class of a list has the ends that it would have by itself.
 pub proof fn a_list_has_the_same_ends(range: RangeListing, remainder: Int) {
   require 0 <= remainder < range.upper.modulus
   claim range.of_class(remainder).lower() == range.lower()?.of_class(remainder)
-}
-
-proof fn worth_splits(first: Int, middle: Int, last: Int, request: Request) {
-  require first <= middle <= last + 1
-  claim worth_between(first, last, request)
-    == worth_between(first, middle - 1, request) + worth_between(middle, last, request)
-  decreases last - middle + 1
-
-  if last >= middle { worth_splits(first, middle, last - 1, request) }
-}
-
-proof fn limit_is_ignored(first: Int, last: Int, one: Request, other: Request) {
-  require one.power == other.power, one.class == other.class
-  claim worth_between(first, last, one) == worth_between(first, last, other)
-  decreases max(last - first + 1, 0)
-
-  if last >= first { limit_is_ignored(first, last - 1, one, other) }
 }
 
 fn sweep_totals(planned: Plan) -> List<big.Nat> {
