@@ -1,7 +1,9 @@
 # Notes
 
 ## Open questions
-None.
+- Does rule 7's "all at once" have to cover the primes below a small A? With many classes and A - 1
+  below 2^28, they're totalled a class at a time even with the advised allowance. That's quick next
+  to the sweep up to LIMIT, and sweeping them too would raise the advice by up to 128 MiB.
 
 ## Rules that must always hold
 1. The total that I get is exact: each prime in my range and my class counts once, also when it's at
@@ -37,9 +39,8 @@ None.
   128 MiB, since the heap may keep what that has freed. If only one end can be swept within the
   allowance, LIMIT comes first. An A of 0, 1 or 2 needs nothing more, and is refused and advised just
   as if there were no `--from`.
-- A range's list can go all at once just when LIMIT's can, and its advice covers both ends. If A - 1
-  is below 2^28 and has too many classes for a sweep of its own, the primes below A are still totalled
-  a class at a time, since that takes a moment and far less memory.
+- A range's list can go all at once just when LIMIT's can, and its advice covers both ends, apart
+  from a small A with too many classes for a sweep of its own, as in the open question.
 - `--from` with `--quotients` is reported before any mistake in A.
 - A list's finished line reaches a file or a pipe within about a second, however long the next class
   takes. Quick lines are written in batches, so that millions of them stay quick.
