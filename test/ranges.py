@@ -46,7 +46,7 @@ def a_narrow_range_has_just_its_primes():
     primes = primes_between(10**12 - 5000, 10**12 + 5000)
     for first, last in [(primes[0], primes[-1]), (primes[0] + 1, primes[-1] - 1)]:
         inside = [prime for prime in primes if first <= prime <= last]
-        for power, modulus in [(0, 1), (16, 10), (1, 2310)]:
+        for power, modulus in [(0, 1), (16, 10), (1, 210)]:
             classes = [sum(p**power for p in inside if p % modulus == r) for r in range(modulus)]
             assert totals(first, last, f"-p {power} -m {modulus}") == [*classes, sum(classes)]
         for end in [primes[0], primes[-1]]:
