@@ -117,6 +117,8 @@ sieve**, in src/full_sieve.stet, which keeps every large quotient's total in eve
 
 ## What's proved
 Each of these is about the runs that don't stop on a check. None says that the totals are right.
+Reading the arguments into a request is only tested. So are wording the totals, refusals and advice,
+and noticing that a write has failed.
 
 **Arithmetic**
 - Dividing by an integer reciprocal gives the true quotient. So do the sweep's divisions in floating
@@ -143,52 +145,53 @@ Each of these is about the runs that don't stop on a check. None says that the t
 - These proofs stop at the sizes. That the program only forms such sums is tested, as below.
 
 **Memory**
-- A request, a range, a list or a table is refused just when its calculated need is above the allowance on the
-  command line, and the refusal holds that need rounded up to a mebibyte. Making the request from the
-  other arguments, and the message from the refusal, is only tested.
+
+These are about the *need*, which the program calculates. That a run really takes no more is only
+measured.
+- A request, a range, a list or a table is refused just when its need is above the allowance on the
+  command line. The refusal has that need, rounded up to a mebibyte.
 - A refused request starts no total and prints nothing on standard output. A list or a table is never
   refused after its first line.
-- A sieve or a sweep only starts once the program is limited to a number of cores on which its
-  calculated need, with their threads, fits the allowance.
-- The same goes for a table's full sieve. Its check is only allowed what the full sieve leaves, and
-  that's always enough.
-- The calculated need is at most 16 MiB plus 240 bytes for each number up to the limit's square root,
-  counting 0. A range's is at most 240 more for each, and at most 128 MiB more. A table's is at most
-  32 MiB plus 410 + 272 × M bytes for each, which is far more than most need.
+- A sweep, a sieve or a table's full sieve only starts on a number of cores for which its own need,
+  with their threads, fits the allowance.
+- A range's two ends share the allowance, and so do a table and its check. The shares are enough for
+  each, and fit the allowance together, where a range's smaller share counts for at most 128 MiB.
+  That each part keeps within its share, and not just within the whole allowance, is only tested.
+- The need is at most 16 MiB plus 240 bytes for each number up to the limit's square root, counting 0.
+  A range's is at most 240 more for each, and at most 128 MiB more. A table's is at most 32 MiB plus
+  410 + 272 × M bytes for each, which is far more than most need.
 
 **Ranges**
-- If the totals up to LIMIT and up to A - 1 are right, their difference counts each prime of the range
-  and the class once, at either end too, and nothing else. Two ranges that meet then add up to the
-  one that spans them. For an A of 0, 1 or 2, there's nothing to take away.
-- A range's total is that difference of what its two ends came to, and so is each line of its list.
-  Reading A, and picking a class's total at each end of a list, are only tested.
-- Each end gets a share of the allowance that's enough for it, so neither is refused once the range
-  is admitted. The shares fit the allowance, with up to 128 MiB of the smaller counted beside the
-  larger. That the heap keeps no more than that is only measured.
+- A range's total is the one worked out up to LIMIT, less the one up to A - 1. So is each line of its
+  list, though looking up a class's total at each end is only tested. For an A of 0, 1 or 2, there's
+  nothing to take away.
+- If those two totals are right, their difference counts each prime of the range and the class once,
+  at either end too, and nothing else. Two ranges that meet then add up to the one that spans them.
 
 **Lists**
 - The advice's amount is the least whole number of mebibytes with which a list is admitted and works
-  out every class at once, and its calculated need then fits. A refused list's refusal holds that
-  advice just when it's above the refusal's amount, and a single total's never does. Wording the
-  advice, and printing it after a refusal, is only tested.
-- For a range, "at once" means at LIMIT, and at A - 1 if that can have a sweep. It's only tested that
-  from 2^28 up it can whenever LIMIT can. Below that, it may go a class at a time, which is quick.
+  out every class at once.
+- A refused list's refusal has that advice just when it's above the refusal's own amount, and a single
+  total's never has. Printing it after the refusal is only tested.
 - An admitted list is advised once, before any of its work, if it goes a class at a time and some
   allowance would change that. Otherwise it isn't advised.
+- Which lists can go at once is only tested. One with too many classes for its limit and power never
+  can, so it gets no advice and may take minutes or more. If a range's A - 1 is below 2^28, the primes
+  below A may go a class at a time even with the advised allowance, which is quick.
 - The `all` line is only printed after a line for each remainder, in order, and only if their totals'
   sum equals the unrestricted total that's worked out afterwards. So it's proved that every list is
-  checked, whichever way it's worked out, but not that it passes. Wording the lines is only tested.
-- No total starts, and no `all` line is printed, once a batch of lines is found to be lost. Otherwise
-  an admitted list goes on to its `all` line.
+  checked, but not that it passes. The check wouldn't notice a prime in the wrong class.
+- No total starts, and no `all` line is printed, once a write is found to have failed. Otherwise an
+  admitted list goes on to its `all` line.
 
 **Tables**
 - A table's lines are for just the limit's quotients, each once and in ascending order. It stops once
-  a batch of lines is found to be lost, and otherwise goes on to the line for the limit. It's never
+  a write is found to have failed, and otherwise goes on to the line for the limit. It's never
   advised.
 - A line of every class has a total for each, and its last number is their exact sum. That those are
-  the totals that single requests give is only tested, and so is wording the lines.
+  the totals that single requests give is only tested.
 - The line for the limit is only printed if its last number equals the total that was worked out as a
-  single request. So it's proved that every table is checked, but not that it passes.
+  single request. So it's proved that every table's last number is checked, but not that it passes.
 
 ## What's only tested, or checked as it runs
 - **The totals** are tested against a list of primes, the textbook form of the method, and published
@@ -220,6 +223,6 @@ Each of these is about the runs that don't stop on a check. None says that the t
 - **The calculated need covers the memory really used.** test/memory.py measures the peak of the built
   program, at the least allowance and at the advised one, where a list switches from the sieve to the
   sweep, and for tables. The need is the size of the tables, with those of four cores, plus 16 MiB for
-  everything else. A list that goes a class at a time can take all but 3 MiB of that.
+  everything else. A list that goes a class at a time can take all but 2 MiB of that.
 - **More cores fit too.** test/many_cores.py has strace tell the program that it has 256, and is
   skipped where strace can't. Those threads have only been measured taking turns on four real cores.
