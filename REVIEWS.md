@@ -14,7 +14,8 @@
   `--from` with `--quotients`, and allowances from 0 to 2^63 - 1.
 - **Output.** A pipe, a non-blocking pipe, a socket and a terminal whose reader waited for 200 s lost
   nothing and took no extra memory. A full or closed output exits with 101.
-- **Memory.** Over 1,000 more requests at their least or advised allowance, with a search for the worst.
+- **Memory.** Over 1,000 more requests at their least or advised allowance, with a search for the
+  worst. Most were stopped after a few seconds, and eight of the closest ran for 280 s or more.
 
 ### For the owner to decide
 README.md or NOTES.md names each of these gaps, so none is counted as a bug. Times are on four cores.
